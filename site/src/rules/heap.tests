@@ -1,0 +1,50 @@
+import ./geometry { window_height }
+
+fn heap_from(seed: Int) -> List<Television> {
+  var rng = random.new(seed)
+  stack(edit rng)
+}
+
+test "the sets fit in the window, and none overlaps another" (seed: Int) {
+  sets = heap_from(seed)
+  expect sets.size == 13
+  for i, set in sets {
+    expect set.cabinet.left >= 0.0 and set.cabinet.right() <= window_width
+    expect set.cabinet.top >= 0.0 and set.cabinet.bottom() <= window_height
+    for other in sets[..i] {
+      (across, down) = set.cabinet.overlap(other.cabinet)
+      expect across <= 0.0 or down <= 0.0
+    }
+  }
+}
+
+test "most of each set's base rests on the shelf or on other sets" (seed: Int) {
+  cabinets = heap_from(seed).map(set => set.cabinet)
+  for cabinet in cabinets {
+    if cabinet.bottom() == F64(shelf_top) { continue }
+    under = cabinets.filter(other => other.top == cabinet.bottom())
+    expect under.sum(other => max(cabinet.overlap(other).0, 0.0)) > cabinet.width * 0.8
+  }
+}
+
+test "every screen is large enough to watch, inside a thick frame" (seed: Int) {
+  for set in heap_from(seed) {
+    screen = set.screen()
+    expect screen.width >= 85.0 and screen.height >= 65.0
+    (across, down) = screen.overlap(set.cabinet.inset(13.9))
+    expect across.is_near(screen.width, 0.001) and down.is_near(screen.height, 0.001)
+  }
+}
+
+fn set_at(left: Int, top: Int) -> Television {
+  Television { cabinet: rect(left, top, 200, 200), model: :monitor }
+}
+
+test "neighbors share a side, and not just a corner" {
+  set = set_at(0, 0)
+  expect are_neighbors(set, set_at(200, 0)) and are_neighbors(set, set_at(-150, -200))
+  expect are_neighbors(set, set_at(216, 100))
+  expect not are_neighbors(set, set_at(230, 0))
+  expect not are_neighbors(set, set_at(200, 190))
+  expect not are_neighbors(set, set)
+}
