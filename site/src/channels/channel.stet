@@ -1,0 +1,21 @@
+// The films that the shop can show. Each is a loop, and a pure function of the time.
+import math { tau }
+import /site/src/rules/shape { Shape }
+import ./sea
+
+pub const loop_seconds = 24.0
+
+pub table Channel | title: Str {
+  sea             | "The High Seas"
+}
+
+// A channel's pictures all have the same shapes with the same corners, in the same order. That's
+// how a point on an outline is followed from one moment to the next.
+pub fn Channel.picture(self, seconds: F64) -> List<Shape> {
+  turn = tau * seconds.floor_mod(loop_seconds) / loop_seconds
+  scene = match self {
+    :sea => sea.draw(turn)
+  }
+
+  scene.shapes
+}

@@ -1,0 +1,24 @@
+import /site/src/rules/geometry { Point }
+import /site/src/rules/shape { color_at }
+
+test "a channel keeps the same shapes and corners all through its film" {
+  channel = each(Channel.all)
+  first = channel.picture(0.0).map(shape => (shape.color, shape.outline.size))
+  for step in 1..40 {
+    picture = channel.picture(F64(step) * 0.61)
+    expect picture.map(shape => (shape.color, shape.outline.size)) == first
+    expect picture.all(shape => shape.outline.all(point => point.length().is_finite()))
+  }
+}
+
+// A jump would come later on a late set, and give it away.
+test "a film fills the window, and starts again without a jump" {
+  channel = each(Channel.all)
+  (last, first) = (channel.picture(loop_seconds - 0.000001), channel.picture(0.0))
+  for column in 0..27 {
+    for row in 0..22 {
+      point = Point(F64(column) * 40.0 + 7.3, F64(row) * 40.0 + 11.9)
+      expect color_at(first, point) != 0 and color_at(last, point) == color_at(first, point)
+    }
+  }
+}

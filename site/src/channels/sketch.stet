@@ -1,0 +1,108 @@
+// The drawing kit that the channels share.
+//
+// A channel is drawn from `turn`, an angle that goes once round as its film plays through. Whatever
+// moves by a whole multiple of that is back in its place when the film starts again.
+import math { pi, tau }
+import /site/src/rules/geometry { Point, polar, window_height, window_width }
+import /site/src/rules/shape { Color, Shape }
+
+// A picture goes this far past the window, since a badly tuned set looks out there.
+const margin = 240.0
+const far_right = window_width + margin
+const far_down = window_height + margin
+
+pub data Sketch { shapes: List<Shape> = [] }
+
+pub fn Sketch.fill(edit self, color: Color, take outline: List<Point>) {
+  @shapes.push(Shape { outline, color })
+}
+
+pub fn Sketch.polygon(edit self, color: Color, corners: [(F64, F64)]) {
+  @fill(color, corners.map(((x, y)) => Point(x, y)))
+}
+
+// A polygon whose corners are rounded off. A corner that's given twice stays sharp.
+pub fn Sketch.blob(edit self, color: Color, corners: [(F64, F64)]) {
+  var outline = corners.map(((x, y)) => Point(x, y))
+  for _ in 0..3 { outline = cut_corners(outline) }
+  @fill(color, outline)
+}
+
+fn cut_corners(outline: [Point]) -> List<Point> {
+  List.filled_by(outline.size * 2, i => {
+    (from, to) = (outline[i / 2], outline[(i / 2 + 1) % outline.size])
+    from + (to - from) * (if i % 2 == 0 { 0.25 } else { 0.75 })
+  })
+}
+
+pub fn Sketch.backdrop(edit self, color: Color) {
+  @polygon(color, [
+    (-margin, -margin),
+    (far_right, -margin),
+    (far_right, far_down),
+    (-margin, far_down),
+  ])
+}
+
+// A shape whose distance from its center depends on the angle.
+pub fn Sketch.radial(
+  edit self,
+  color: Color,
+  center: Point,
+  corners: Size,
+  radius: fn(F64) -> F64,
+) {
+  @fill(color, List.filled_by(corners, i => {
+    angle = tau * F64(i) / F64(corners)
+    center + polar(radius(angle), angle)
+  }))
+}
+
+pub fn Sketch.disc(edit self, color: Color, center: Point, radius: F64, corners: Size = 48) {
+  @radial(color, center, corners, _ => radius)
+}
+
+pub fn Sketch.bar(edit self, color: Color, from: Point, to: Point, width: F64) {
+  side = (to - from).turned(pi / 2.0) * (width / 2.0 / (to - from).length())
+  @fill(color, [from + side, to + side, to - side, from - side])
+}
+
+// A wedge that opens by `spread` on each side of `angle`, and reaches right across the window.
+pub fn Sketch.beam(edit self, color: Color, source: Point, angle: F64, spread: F64) {
+  @fill(color, [
+    source,
+    source + polar(1500.0, angle - spread),
+    source + polar(1500.0, angle + spread),
+  ])
+}
+
+pub fn Sketch.sunburst(edit self, color: Color, center: Point, rays: Int, angle: F64) {
+  pitch = tau / F64(rays)
+  for ray in 0..rays { @beam(color, center, angle + pitch * F64(ray), pitch / 4.0) }
+}
+
+// Fills everything below a curve, which gives a y for each x.
+pub fn Sketch.ground(edit self, color: Color, curve: fn(F64) -> F64) {
+  steps = 156
+  var outline = List.filled_by(steps + 1, i => {
+    x = -margin + (far_right + margin) * F64(i) / F64(steps)
+    Point(x, curve(x))
+  })
+
+  outline.extend([Point(far_right, far_down), Point(-margin, far_down)])
+  @fill(color, outline)
+}
+
+// Adds a figure that was drawn round the origin.
+pub fn Sketch.place(edit self, figure: Sketch, at: Point, scale: F64 = 1.0, angle: F64 = 0.0) {
+  (right, down) = (polar(scale, angle), polar(scale, angle + pi / 2.0))
+  for shape in figure.shapes {
+    @fill(shape.color, shape.outline.map(point => at + right * point.x + down * point.y))
+  }
+}
+
+// The x of something that crosses the picture once a turn, and jumps back out of sight.
+pub fn drift(turn: F64, start: F64) -> F64 {
+  lap = far_right + margin
+  (start + margin + lap * turn / tau).floor_mod(lap) - margin
+}

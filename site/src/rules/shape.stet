@@ -1,0 +1,40 @@
+// A picture is a list of opaque shapes, from back to front. The same list is painted and searched
+// for evidence, so the search can't count on an outline that isn't drawn.
+import ./geometry { Point }
+
+// A color is written 0xRRGGBB.
+pub type Color = Int where 0 <= it <= 0xffffff
+
+pub fn red_green_blue(color: Color) -> (Int, Int, Int) {
+  (color >> 16, (color >> 8) & 0xff, color & 0xff)
+}
+
+// How light a color looks, from 0 to 255.
+pub fn brightness(color: Color) -> Int {
+  (red, green, blue) = red_green_blue(color)
+  (red * 30 + green * 59 + blue * 11) / 100
+}
+
+// The outline is closed, so its last point joins its first.
+pub data Shape { outline: List<Point>, color: Color }
+
+// A point is inside if a ray from it crosses the outline an odd number of times.
+pub fn Shape.covers(self, point: Point) -> Bool {
+  var is_inside = false, previous = @outline.size - 1
+  for i, to in @outline {
+    from = @outline[previous]
+    if (from.y > point.y) != (to.y > point.y) {
+      x = from.x + (point.y - from.y) / (to.y - from.y) * (to.x - from.x)
+      if point.x < x { is_inside = not is_inside }
+    }
+
+    previous = i
+  }
+
+  is_inside
+}
+
+// The picture is black where no shape covers it.
+pub fn color_at(picture: [Shape], point: Point) -> Color {
+  picture.last_where(shape => shape.covers(point))?.color else 0
+}

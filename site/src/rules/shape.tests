@@ -1,0 +1,11 @@
+test "the front shape's color shows, and a notch lets the one behind show through" {
+  back = Shape { outline: [Point(0, 0), Point(40, 0), Point(0, 40)], color: 0x112233 }
+  notched = [Point(0, 0), Point(5, 8), Point(10, 0), Point(10, 10), Point(0, 10)]
+  picture = [back, Shape { outline: notched, color: 0xffffff }]
+  expect color_at(picture, Point(5, 9)) == 0xffffff
+  expect color_at(picture, Point(5, 2)) == 0x112233
+  expect color_at(picture, Point(30, 30)) == 0
+}
+
+expect red_green_blue(0x102030) == (16, 32, 48)
+expect brightness(0xffffff) == 255 and brightness(0x0000ff) < brightness(0x00ff00)
