@@ -3,7 +3,7 @@
 // Every error is a whole number of grains, so a repair is exact and nothing is ever rounded.
 
 pub const pixels_per_grain = 1.0
-pub const percent_per_grain = 0.8
+pub const percent_per_grain = 0.6
 pub const degrees_per_grain = 0.4
 pub const milliseconds_per_grain = 25.0
 

@@ -16,7 +16,7 @@ test "turning a knob that was right adds an error of its own" {
 test "an error is described in its own unit, with its direction" {
   expect Knob.horizontal.describe(-12) == "12 px too far left"
   expect Knob.vertical.describe(3) == "3 px too high"
-  expect Knob.zoom.describe(8) == "6.4% too large"
+  expect Knob.zoom.describe(8) == "4.8% too large"
   expect Knob.tilt.describe(-30) == "12.0° counterclockwise"
   expect Knob.timing.describe(-16) == "400 ms late"
 }

@@ -1,0 +1,16 @@
+fn out_by_ten(knob: Knob) -> Distortion {
+  Distortion(other => if other == knob { 10.0 } else { 0.0 })
+}
+
+fn lands_at(knob: Knob, x: F64, y: F64) -> Bool {
+  (out_by_ten(knob).apply(Point(300, 200), Point(200, 200)) - Point(x, y)).length() < 0.01
+}
+
+test "an error above zero moves the picture right or up, enlarges it, or turns it clockwise" {
+  expect lands_at(:horizontal, 310, 200)
+  expect lands_at(:vertical, 300, 190)
+  expect lands_at(:zoom, 306, 200)
+  expect lands_at(:tilt, 299.76, 206.98)
+}
+
+expect out_by_ten(:timing) == Distortion { lead: 0.25 }

@@ -1,0 +1,122 @@
+// Decides where a fault could be seen, by following the film's outlines from screen to screen.
+import /site/src/channels/channel { Channel, loop_seconds }
+import ./distortion { Distortion }
+import ./fault { Knob }
+import ./geometry { Point, Rect }
+import ./heap { Television, are_neighbors }
+import ./shape { Shape, brightness, color_at }
+
+// The film is examined at this many moments, evenly spread.
+pub const moment_count = 48
+
+// An outline counts if it moves sideways by this many pixels a second,
+const least_speed = 4.0
+
+// its two sides differ this much in brightness,
+const least_contrast = 18
+
+// it's behind the frames for no more than this many pixels,
+const longest_hidden = 170.0
+
+// and each grain of the fault knocks it this many pixels out of line.
+const least_break = 0.1
+
+// A screen's edge is rounded and in shadow, so an outline has to be further in than this.
+const screen_edge = 9.0
+const pace = 6.0
+const blink = 0.02
+
+// Whether, at every moment, at least two neighbors would show up a fault in this knob of this set.
+pub fn has_evidence(sets: [Television], channel: Channel, suspect: Int, knob: Knob) -> Bool {
+  claim result == (every moment in 0..moment_count {
+    witnesses(sets, channel, suspect, knob, moment).size >= 2
+  })
+
+  for moment in 0..moment_count {
+    if witnesses(sets, channel, suspect, knob, moment).size < 2 { return false }
+  }
+
+  true
+}
+
+// The neighbors that a telling outline joins to the suspect, at one moment of the film.
+pub fn witnesses(
+  sets: [Television],
+  channel: Channel,
+  suspect: Int,
+  knob: Knob,
+  moment: Int,
+) -> Set<Int> {
+  seconds = loop_seconds * F64(moment) / F64(moment_count)
+  glimpse = Glimpse { now: channel.picture(seconds), soon: channel.picture(seconds + blink) }
+  glimpse.witnesses(sets, suspect, knob)
+}
+
+// A picture, and the same one a blink later.
+type Glimpse { now: List<Shape>, soon: List<Shape> }
+
+fn Glimpse.witnesses(self, sets: [Television], suspect: Int, knob: Knob) -> Set<Int> {
+  screens = sets.map(set => set.screen().inset(screen_edge))
+  var found = Set<Int>()
+  for i, shape in @now {
+    for (a, b) in crossings(shape.outline, @soon[i].outline, screens) {
+      (here, there) = if a.screen == suspect { (a, b) } else { (b, a) }
+      if here.screen != suspect or found.has(there.screen) { continue }
+      is_telling = are_neighbors(sets[suspect], sets[there.screen])
+        and here.is_broken_by(knob, screens[suspect].center())
+        and here.is_seen_moving(@now)
+        and there.is_seen_moving(@now)
+      if is_telling { found.add(there.screen) }
+    }
+  }
+
+  found
+}
+
+// A point of an outline, on a screen. Only its speed along `normal`, at right angles to the
+// outline, can be seen.
+type Sighting { screen: Int, at: Point, normal: Point, speed: F64 }
+
+// Walks along an outline. Each time that it passes from one screen to another, this gives the last
+// sighting on the first and the first on the second.
+fn crossings(outline: [Point], soon: [Point], screens: [Rect]) -> List<(Sighting, Sighting)> {
+  var found = List<(Sighting, Sighting)>(), latest: Sighting? = none, hidden = 0.0
+  for corner, from in outline {
+    next = (corner + 1) % outline.size
+    edge = outline[next] - from
+    length = edge.length()
+    paces = (length / pace).ceil()
+    for step in 0..paces.to_int_clamped() {
+      part = (F64(step) + 0.5) / paces
+      at = from + edge * part
+      hidden += length / paces
+      screen = screens.find_where(screen => screen.contains(at)) else continue
+      normal = Point(-edge.y, edge.x) / length
+      moved = soon[corner] + (soon[next] - soon[corner]) * part - at
+      sighting = Sighting { screen, at, normal, speed: moved.along(normal) / blink }
+      if latest is some(before) and before.screen != screen and hidden <= longest_hidden {
+        found.push((before, sighting))
+      }
+
+      (latest, hidden) = (sighting, 0.0)
+    }
+  }
+
+  found
+}
+
+// An outline that another shape covers has the same color on both sides.
+fn Sighting.is_seen_moving(self, picture: [Shape]) -> Bool {
+  if @speed.abs() < least_speed { return false }
+  aside = @normal * 0.25
+  contrast = brightness(color_at(picture, @at + aside)) - brightness(color_at(picture, @at - aside))
+  contrast.abs() >= least_contrast
+}
+
+// A fault that slides an outline along itself leaves no trace, as with a horizon that's shifted
+// sideways.
+fn Sighting.is_broken_by(self, knob: Knob, center: Point) -> Bool {
+  one_grain = Distortion(other => if other == knob { 1.0 } else { 0.0 })
+  offset = (one_grain.apply(@at, center) - @at).along(@normal) + @speed * one_grain.lead
+  offset.abs() >= least_break
+}
