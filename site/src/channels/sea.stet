@@ -11,7 +11,7 @@ const waters: List<Color> = [0x1b4f7d, 0x1f8a9e, 0x14416e, 0x2aa5ad, 0x0f2f57]
 pub fn draw(turn: F64) -> Sketch {
   var scene = Sketch {}
   scene.backdrop(0xee5d4a)
-  scene.sunburst(0xfb9a52, sun, 16, turn * 5.0 / 16.0)
+  scene.sunburst(0xfb9a52, sun, 22, turn * 7.0 / 22.0)
   scene.radial(0xffc961, sun, 140, angle => 178.0 + 7.0 * (angle * 14.0 + turn * 9.0).sin())
   scene.disc(0xfff2b8, sun, 128.0 + 9.0 * (turn * 6.0).sin())
   for i in 0..6 {
@@ -33,8 +33,8 @@ pub fn draw(turn: F64) -> Sketch {
 // Each row of waves runs against the one behind it.
 fn swell(row: Int, x: F64, turn: F64) -> F64 {
   n = F64(row)
-  phase = x / (50.0 + n * 5.0) + n * 2.0 + turn * (if row % 2 == 0 { 6.0 } else { -5.0 })
-  520.0 + n * 64.0 + 28.0 * phase.sin() + 6.0 * (phase * 2.0).cos()
+  phase = x / (40.0 + n * 3.0) + n * 2.0 + turn * (if row % 2 == 0 { 6.0 } else { -5.0 })
+  540.0 + n * 56.0 + (36.0 + n * 5.0) * phase.sin() + 6.0 * (phase * 2.0).cos()
 }
 
 fn sail(edit scene: Sketch, turn: F64) {

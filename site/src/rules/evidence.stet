@@ -29,15 +29,17 @@ const blink = 0.02
 // Whether, at every moment, at least two neighbors would show up a fault in this knob of this set.
 pub fn has_evidence(sets: [Television], channel: Channel, suspect: Int, knob: Knob) -> Bool {
   claim result == (every moment in 0..moment_count {
-    witnesses(sets, channel, suspect, knob, moment).size >= 2
+    witnesses(sets, channel, suspect, knob, time_of(moment)).size >= 2
   })
 
   for moment in 0..moment_count {
-    if witnesses(sets, channel, suspect, knob, moment).size < 2 { return false }
+    if witnesses(sets, channel, suspect, knob, time_of(moment)).size < 2 { return false }
   }
 
   true
 }
+
+fn time_of(moment: Int) -> F64 { loop_seconds * F64(moment) / F64(moment_count) }
 
 // The neighbors that a telling outline joins to the suspect, at one moment of the film.
 pub fn witnesses(
@@ -45,9 +47,8 @@ pub fn witnesses(
   channel: Channel,
   suspect: Int,
   knob: Knob,
-  moment: Int,
+  seconds: F64,
 ) -> Set<Int> {
-  seconds = loop_seconds * F64(moment) / F64(moment_count)
   glimpse = Glimpse { now: channel.picture(seconds), soon: channel.picture(seconds + blink) }
   glimpse.witnesses(sets, suspect, knob)
 }

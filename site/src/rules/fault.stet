@@ -1,6 +1,7 @@
 // What can be wrong with a set, and how its knobs put it right.
 //
 // Every error is a whole number of grains, so a repair is exact and nothing is ever rounded.
+import random { Rng }
 
 pub const pixels_per_grain = 1.0
 pub const percent_per_grain = 0.6
@@ -10,6 +11,12 @@ pub const milliseconds_per_grain = 25.0
 // A knob turns further than any fault needs, so its stops don't give the answer away.
 pub const knob_travel = 8
 pub const most_clicks = 5
+
+// With clicks any coarser than this, the zoom knob could shrink a picture to nothing.
+const coarsest_step = 10
+
+// The sizes that faults come in, from glaring to barely there.
+pub const sizes: List<Grains> = [40, 30, 20, 16, 12, 8, 6, 4, 3, 2]
 
 pub table Kind | label: Str {
   position     | "Position"
@@ -64,4 +71,15 @@ pub fn Kind.amount(self, grains: Int) -> Text {
 
 pub fn Knob.describe(self, error: Int) -> Text {
   "{@kind.amount(error.abs())} {if error < 0 { @below } else { @above }}"
+}
+
+// Makes a fault of one of the `sizes`, which takes from two to five clicks to cure.
+pub fn random_fault(edit rng: Rng, kind: Kind, size: Grains) -> Fault {
+  knob = rng.choice(Knob.all.filter(knob => knob.kind == kind)) else panic("every kind has a knob")
+  counts = [2, 3, 4, 5].filter(count => size % count == 0 and size / count <= coarsest_step)
+  count = rng.choice(counts) else panic("{size} grains can't be split into clicks")
+
+  // A set may be late, but is never early.
+  sign = if kind == :timing or rng.chance(0.5) { -1 } else { 1 }
+  Fault { knob, clicks: sign * count, step: size / count }
 }

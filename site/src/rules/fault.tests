@@ -20,3 +20,12 @@ test "an error is described in its own unit, with its direction" {
   expect Knob.tilt.describe(-30) == "12.0° counterclockwise"
   expect Knob.timing.describe(-16) == "400 ms late"
 }
+
+test "a random fault has the kind and the size that were asked for" (seed: Int, kind: Kind) {
+  var rng = random.new(seed)
+  for size in sizes {
+    fault = random_fault(edit rng, kind, size)
+    expect fault.knob.kind == kind and fault.size() == size and fault.clicks.abs() >= 2
+    if kind == :timing { expect fault.clicks < 0 }
+  }
+}

@@ -1,0 +1,32 @@
+// A heap, a film and the one fault that's hidden in them.
+import random
+import /site/src/channels/channel { Channel }
+import ./evidence { has_evidence }
+import ./fault { Fault, Grains, Kind, random_fault }
+import ./heap { Television }
+
+// Only this file can make a Puzzle, so no fault is ever placed where there's nothing to see.
+pub type Puzzle {
+  pub readonly sets: List<Television>,
+  pub readonly channel: Channel,
+  pub readonly culprit: Int,
+  pub readonly fault: Fault,
+}
+  claim 0 <= @culprit < @sets.size
+  claim has_evidence(@sets, @channel, @culprit, @fault.knob)
+
+// Tries the sets in a random order. If none of them has evidence, the heap is stacked again.
+pub fn deal(seed: Int, channel: Channel, kind: Kind, size: Grains) -> Puzzle {
+  var rng = random.new(seed)
+  fault = random_fault(edit rng, kind, size)
+  loop {
+    sets = heap.stack(edit rng)
+    var suspects = List.filled_by(sets.size, i => i)
+    rng.shuffle(edit suspects)
+    for culprit in suspects {
+      if has_evidence(sets, channel, culprit, fault.knob) {
+        return Puzzle { sets, channel, culprit, fault }
+      }
+    }
+  }
+}

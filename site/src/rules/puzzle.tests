@@ -1,0 +1,13 @@
+import /site/src/channels/channel { loop_seconds }
+
+test "a dealt fault can also be seen between the moments that were examined" {
+  set_time_limit(120s)
+  (channel, kind) = (each(Channel.all), each(Kind.all))
+  puzzle = deal(Int(channel) * 10 + Int(kind), channel, kind, 12)
+  expect puzzle.channel == channel and puzzle.fault.knob.kind == kind and puzzle.fault.size() == 12
+  for step in 0..31 {
+    seconds = (F64(step) + 0.3) * loop_seconds / 31.0
+    expect evidence.witnesses(puzzle.sets, channel, puzzle.culprit, puzzle.fault.knob, seconds).size
+      >= 1
+  }
+}
