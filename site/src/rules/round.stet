@@ -1,5 +1,6 @@
 // One round: the player picks out the faulty set, turns its knobs, and melts the frames.
 import ./fault { Dial, Knob, knob_travel, most_clicks }
+import ./logbook { Job }
 import ./puzzle { Puzzle }
 
 // After this many wrong picks, the faulty set is pointed out.
@@ -84,8 +85,24 @@ pub fn Round.center_knobs(edit self) {
   if @phase == :tuning { @dials = [0; 5] }
 }
 
-pub fn Round.melt(edit self) {
-  if @phase == :tuning { @phase = :revealed }
+// Ends the round, and returns its line for the logbook. A round can only be ended once.
+pub fn Round.melt(edit self) -> Job? {
+  claim (result is none) == (old @phase != :tuning) and @phase != :tuning
+  claim if result is some(job) {
+    job.kind == @puzzle.fault.knob.kind
+      and job.size == @puzzle.fault.size()
+      and job.was_noticed == (@finding == some(:first_pick))
+      and job.was_seamless == @is_seamless()
+  }
+
+  if @phase != :tuning { return none }
+  @phase = :revealed
+  Job {
+    kind: @puzzle.fault.knob.kind,
+    size: @puzzle.fault.size(),
+    was_noticed: @finding == some(:first_pick),
+    was_seamless: @is_seamless(),
+  }
 }
 
 // While the player searches, one set of the heap is faulty. No other set ever is.

@@ -12,8 +12,9 @@ test "a first pick, and then a click at a time, leaves no seam" {
     round.turn(fault.knob, if fault.clicks > 0 { -1 } else { 1 })
   }
 
-  round.melt()
+  expect round.melt() == some(Job { kind: :tilt, size: 12, was_noticed: true, was_seamless: true })
   expect round.phase == :revealed and round.is_seamless()
+  expect round.melt() is none
 }
 
 test "picking the same sound set again doesn't use up a pick" {
@@ -37,14 +38,14 @@ test "the third wrong pick has the faulty set pointed out" {
 test "knobs turn only between the pick and the melt, and as far as their stops" {
   var round = fresh()
   round.turn(:zoom, 1)
-  round.melt()
+  _ = round.melt()
   expect round.dial(:zoom) == 0 and round.phase == :searching
   round.give_up()
   round.turn(:zoom, 30)
   expect round.dial(:zoom) == 8
   round.center_knobs()
   round.turn(:zoom, -2)
-  round.melt()
+  _ = round.melt()
   round.turn(:zoom, 1)
   round.center_knobs()
   expect round.dial(:zoom) == -2

@@ -1,0 +1,43 @@
+fn job(kind: Kind, size: Grains, was_noticed: Bool) -> Job {
+  Job { kind, size, was_noticed, was_seamless: true }
+}
+
+test "a fault that was missed isn't on the scorecard, however small and well repaired" {
+  book = Logbook {
+    jobs: [job(:tilt, 16, true), job(:tilt, 8, false), job(:tilt, 20, true), job(:scale, 4, false)],
+  }
+
+  expect book.smallest_noticed(:tilt) == some(16)
+  expect book.smallest_noticed(:scale) is none and book.smallest_noticed(:timing) is none
+  expect book.points() == 4
+}
+
+fn sizes_dealt(noticed: [Bool]) -> List<Grains> {
+  var book = Logbook {}
+  for was_noticed in noticed {
+    book.jobs.push(job(:tilt, book.next_size(:tilt), was_noticed))
+  }
+
+  expect book.next_size(:scale) == 30
+  book.jobs.map(done => done.size)
+}
+
+test "faults shrink as they're noticed and grow as they're missed, within the sizes that there are" {
+  expect sizes_dealt([true, true, false, true, true]) == [30, 16, 8, 12, 6]
+  expect sizes_dealt([true; 7]) == [30, 16, 8, 4, 2, 2, 2]
+  expect sizes_dealt([false; 3]) == [30, 40, 40]
+}
+
+test "a day has three jobs of each kind, and a perfect first day makes an engineer" (
+  choices: [u8; 12],
+) {
+  var book = Logbook {}
+  for choice in choices {
+    due = book.kinds_due()
+    kind = due[Int(choice) % due.size]
+    book.jobs.push(job(kind, book.next_size(kind), true))
+  }
+
+  expect Kind.all.all(kind => book.of_kind(kind).size == 3)
+  expect book.points() == 24 and rank(24) == "Service engineer"
+}
