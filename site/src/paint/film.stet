@@ -1,0 +1,47 @@
+// Paints the film, which the cabinets then cover.
+import browser
+import /site/src/rules/distortion { Distortion }
+import /site/src/rules/heap { Television }
+import /site/src/rules/round { Round }
+import /site/src/channels/channel { Channel }
+import /site/src/rules/shape { Shape }
+import ./brush { Pen, trace_box, trace_points }
+
+// The true picture goes across the whole window, and a set that's out shows its own on top.
+pub fn paint(pen: Pen, round: Round, seconds: F64) {
+  channel = round.puzzle.channel
+  paint_shapes(pen, channel.picture(seconds))
+  for i, set in round.puzzle.sets {
+    distortion = Distortion(knob => F64(round.error(i, knob)))
+    if distortion != Distortion {} { paint_distorted(pen, channel, seconds, distortion, set) }
+  }
+}
+
+// The picture fills the whole cabinet, so it meets its neighbors once the frames have gone.
+fn paint_distorted(
+  pen: Pen,
+  channel: Channel,
+  seconds: F64,
+  distortion: Distortion,
+  set: Television,
+) {
+  center = set.screen().center()
+  var picture = channel.picture(seconds + distortion.lead)
+  for edit shape in picture {
+    for edit point in shape.outline { point = distortion.apply(point, center) }
+  }
+
+  pen.save()
+  trace_box(pen, set.cabinet, 0)
+  pen.clip()
+  paint_shapes(pen, picture)
+  pen.restore()
+}
+
+fn paint_shapes(pen: Pen, picture: [Shape]) {
+  for shape in picture {
+    pen.fill_style = "#{shape.color.hex(6)}"
+    trace_points(pen, shape.outline)
+    pen.fill(:evenodd)
+  }
+}
