@@ -1,45 +1,50 @@
 // A tall ship rides the swell under a wheeling sunset.
+import math { tau }
 import /site/src/rules/geometry { Point, polar }
 import /site/src/rules/shape { Color }
 import ./sketch { Sketch, drift }
 
-const sun = Point(690, 350)
+const sun = Point(640, 330)
 const ink = 0x2b1b3d
-const sailcloth = 0xfff6e3
-const waters: List<Color> = [0x1b4f7d, 0x1f8a9e, 0x14416e, 0x2aa5ad, 0x0f2f57]
+const sailcloth = 0x5a2a55
+const waters: List<Color> = [0x1b4f7d, 0x1f8a9e, 0x14416e, 0x24949f, 0x0f2f57]
 
 pub fn draw(turn: F64) -> Sketch {
   var scene = Sketch {}
-  scene.backdrop(0xee5d4a)
-  scene.sunburst(0xfb9a52, sun, 22, turn * 7.0 / 22.0)
-  scene.radial(0xffc961, sun, 140, angle => 178.0 + 7.0 * (angle * 14.0 + turn * 9.0).sin())
-  scene.disc(0xfff2b8, sun, 128.0 + 9.0 * (turn * 6.0).sin())
-  for i in 0..6 {
-    n = F64(i)
-    at = Point(drift(turn, n * 262.0), 215.0 + 60.0 * (turn * 3.0 + n * 2.3).sin())
-    scene.place(gull(turn * 20.0 + n * 1.7), at, scale: 0.7 + 0.2 * F64(i % 3))
-  }
-
+  scene.backdrop(0xe04a52)
+  scene.ripples(0xf2794f, sun, 130, turn / tau * 5.0)
+  shine(edit scene, turn)
   for row, water in waters {
     if row == 1 { sail(edit scene, turn) }
     if row == 3 { leap(edit scene, turn) }
-    scene.ground(0xd9f6ef, x => swell(row, x, turn) - 8.0)
-    scene.ground(water, x => swell(row, x + 9.0, turn))
+    scene.ground(0xd9f6ef, x => swell(row, x, turn) - 7.0)
+    scene.ground(water, x => swell(row, x, turn))
   }
 
+  scene.glow(22, (edit light) => light.sunburst(0xfff2b8, sun, 15, turn * 5.0 / 15.0))
   scene
 }
 
 // Each row of waves runs against the one behind it.
 fn swell(row: Int, x: F64, turn: F64) -> F64 {
   n = F64(row)
-  phase = x / (40.0 + n * 3.0) + n * 2.0 + turn * (if row % 2 == 0 { 6.0 } else { -5.0 })
-  540.0 + n * 56.0 + (36.0 + n * 5.0) * phase.sin() + 6.0 * (phase * 2.0).cos()
+  phase = x / (84.0 + n * 7.0) + n * 2.0 + turn * (if row % 2 == 0 { 5.0 } else { -4.0 })
+  530.0 + n * 62.0 + (20.0 + n * 6.0) * phase.sin()
+}
+
+fn shine(edit scene: Sketch, turn: F64) {
+  scene.disc(0xffc961, sun, 150.0 + 10.0 * (turn * 6.0).sin(), corners: 64)
+  scene.disc(0xfff2b8, sun, 116.0 + 10.0 * (turn * 6.0 + 0.8).sin(), corners: 64)
+  for i in 0..6 {
+    n = F64(i)
+    at = Point(drift(turn, n * 262.0), 200.0 + 60.0 * (turn * 3.0 + n * 2.3).sin())
+    scene.place(gull(turn * 20.0 + n * 1.7), at, scale: 0.5 + 0.15 * F64(i % 3))
+  }
 }
 
 fn sail(edit scene: Sketch, turn: F64) {
-  at = Point(500.0 + 230.0 * turn.sin(), 545.0 + 14.0 * (turn * 5.0).sin())
-  scene.place(ship, at, scale: 1.1, angle: 0.1 * (turn * 5.0).cos())
+  at = Point(470.0 + 220.0 * turn.sin(), 545.0 + 12.0 * (turn * 5.0).sin())
+  scene.place(ship, at, angle: 0.1 * (turn * 5.0).cos())
 }
 
 fn leap(edit scene: Sketch, turn: F64) {

@@ -4,7 +4,7 @@
 // moves by a whole multiple of that is back in its place when the film starts again.
 import math { pi, tau }
 import /site/src/rules/geometry { Point, polar, window_height, window_width }
-import /site/src/rules/shape { Color, Shape }
+import /site/src/rules/shape { Color, Percent, Shape }
 
 // A picture goes this far past the window, since a badly tuned set looks out there.
 const margin = 240.0
@@ -62,6 +62,36 @@ pub fn Sketch.disc(edit self, color: Color, center: Point, radius: F64, corners:
   @radial(color, center, corners, _ => radius)
 }
 
+// The outline goes round the outside, and then back round the inside.
+pub fn Sketch.ring(edit self, color: Color, center: Point, inner: F64, outer: F64) {
+  @arc(color, center, inner, outer, 0, tau)
+}
+
+pub fn Sketch.arc(
+  edit self,
+  color: Color,
+  center: Point,
+  inner: F64,
+  outer: F64,
+  from: F64,
+  to: F64,
+) {
+  steps = 96
+  spokes = List.filled_by(steps + 1, i => polar(1, from + (to - from) * F64(i) / F64(steps)))
+  outside = spokes.map(spoke => center + spoke * outer)
+  @fill(color, outside + spokes.reversed().map(spoke => center + spoke * inner))
+}
+
+// Rings that spread from a point, and move out by one place as `progress` goes up by 1.
+pub fn Sketch.ripples(edit self, color: Color, center: Point, spacing: F64, progress: F64) {
+  farthest = Point(max(center.x, window_width - center.x), max(center.y, window_height - center.y))
+  count = (farthest.length() / spacing).ceil() + 1.0
+  for i in 0..count.to_int_clamped() {
+    outer = (F64(i) + progress).floor_mod(count) * spacing
+    @ring(color, center, max(outer - spacing / 2.0, 0.0), outer)
+  }
+}
+
 pub fn Sketch.bar(edit self, color: Color, from: Point, to: Point, width: F64) {
   side = (to - from).turned(pi / 2.0) * (width / 2.0 / (to - from).length())
   @fill(color, [from + side, to + side, to - side, from - side])
@@ -97,8 +127,16 @@ pub fn Sketch.ground(edit self, color: Color, curve: fn(F64) -> F64) {
 pub fn Sketch.place(edit self, figure: Sketch, at: Point, scale: F64 = 1.0, angle: F64 = 0.0) {
   (right, down) = (polar(scale, angle), polar(scale, angle + pi / 2.0))
   for shape in figure.shapes {
-    @fill(shape.color, shape.outline.map(point => at + right * point.x + down * point.y))
+    outline = shape.outline.map(point => at + right * point.x + down * point.y)
+    @shapes.push(Shape { outline, color: shape.color, opacity: shape.opacity })
   }
+}
+
+// Adds what `draw` sketches as light, which lets the picture show through.
+pub fn Sketch.glow(edit self, opacity: Percent, draw: fn(edit Sketch)) {
+  var light = Sketch {}
+  draw(edit light)
+  for shape in take light.shapes { @shapes.push(Shape { ..shape, opacity }) }
 }
 
 // The x of something that crosses the picture once a turn, and jumps back out of sight.

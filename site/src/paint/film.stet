@@ -41,7 +41,10 @@ fn paint_distorted(
 fn paint_shapes(pen: Pen, picture: [Shape]) {
   for shape in picture {
     pen.fill_style = "#{shape.color.hex(6)}"
+    pen.global_alpha = F64(shape.opacity) / 100.0
     trace_points(pen, shape.outline)
     pen.fill(:evenodd)
   }
+
+  pen.global_alpha = 1
 }

@@ -1,4 +1,4 @@
-// A picture is a list of opaque shapes, from back to front. The same list is painted and searched
+// A picture is a list of flat shapes, from back to front. The same list is painted and searched
 // for evidence, so the search can't count on an outline that isn't drawn.
 import ./geometry { Point }
 
@@ -15,8 +15,10 @@ pub fn brightness(color: Color) -> Int {
   (red * 30 + green * 59 + blue * 11) / 100
 }
 
+pub type Percent = Int where 0 <= it <= 100
+
 // The outline is closed, so its last point joins its first.
-pub data Shape { outline: List<Point>, color: Color }
+pub data Shape { outline: List<Point>, color: Color, opacity: Percent = 100 }
 
 // A point is inside if a ray from it crosses the outline an odd number of times.
 pub fn Shape.covers(self, point: Point) -> Bool {
@@ -36,5 +38,17 @@ pub fn Shape.covers(self, point: Point) -> Bool {
 
 // The picture is black where no shape covers it.
 pub fn color_at(picture: [Shape], point: Point) -> Color {
-  picture.last_where(shape => shape.covers(point))?.color else 0
+  var color: Color = 0
+  for shape in picture {
+    if shape.covers(point) { color = blend(color, shape.color, shape.opacity) }
+  }
+
+  color
+}
+
+pub fn blend(under: Color, over: Color, opacity: Percent) -> Color {
+  [16, 8, 0].sum(shift => {
+    (from, to) = ((under >> shift) & 0xff, (over >> shift) & 0xff)
+    ((from * (100 - opacity) + to * opacity + 50) / 100) << shift
+  })
 }

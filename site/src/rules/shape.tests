@@ -9,3 +9,9 @@ test "the front shape's color shows, and a notch lets the one behind show throug
 
 expect red_green_blue(0x102030) == (16, 32, 48)
 expect brightness(0xffffff) == 255 and brightness(0x0000ff) < brightness(0x00ff00)
+
+test "a translucent shape tints what's behind it" {
+  outline = [Point(0, 0), Point(40, 0), Point(0, 40)]
+  picture = [Shape { outline, color: 0x0040c8 }, Shape { outline, color: 0xc84000, opacity: 25 }]
+  expect color_at(picture, Point(5, 5)) == 0x324096
+}
