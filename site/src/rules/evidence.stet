@@ -6,40 +6,40 @@ import ./geometry { Point, Rect }
 import ./heap { Television, are_neighbors }
 import ./shape { Shape, brightness, color_at }
 
-// The film is examined at this many moments, evenly spread.
-pub const moment_count = 48
+// The film is examined every half second, and a third of those moments may have a lone witness.
+const moments = List.filled_by(48, i => loop_seconds * F64(i) / 48.0)
+const most_thin_moments = 16
 
-// An outline counts if it moves sideways by this many pixels a second,
-const least_speed = 4.0
-
-// its two sides differ this much in brightness,
-const least_contrast = 18
-
-// it's behind the frames for no more than this many pixels,
-const longest_hidden = 170.0
-
-// and each grain of the fault knocks it this many pixels out of line.
-const least_break = 0.1
+// What an outline needs, to count as evidence.
+const least_speed = 4.0       // It moves sideways by this many pixels a second.
+const least_contrast = 18     // Its two sides differ this much in brightness.
+const longest_hidden = 170.0  // It runs behind the frames for no more than this many pixels.
+const least_break = 0.1       // Each grain of the fault knocks it this many pixels out of line.
 
 // A screen's edge is rounded and in shadow, so an outline has to be further in than this.
 const screen_edge = 9.0
 const pace = 6.0
 const blink = 0.02
 
-// Whether, at every moment, at least two neighbors would show up a fault in this knob of this set.
+// Whether a fault in this knob of this set would always show. There has to be a witness at every
+// moment, and at least two at once for most of the film.
 pub fn has_evidence(sets: [Television], channel: Channel, suspect: Int, knob: Knob) -> Bool {
-  claim result == (every moment in 0..moment_count {
-    witnesses(sets, channel, suspect, knob, time_of(moment)).size >= 2
-  })
+  claim result
+    == ((every time in moments { witnesses(sets, channel, suspect, knob, time).size >= 1 })
+      and moments.count(time => witnesses(sets, channel, suspect, knob, time).size < 2) <= 16)
 
-  for moment in 0..moment_count {
-    if witnesses(sets, channel, suspect, knob, time_of(moment)).size < 2 { return false }
+  var thin_moments = 0
+  for i, seconds in moments {
+    invariant thin_moments
+      == moments[..i].count(time => witnesses(sets, channel, suspect, knob, time).size < 2)
+
+    count = witnesses(sets, channel, suspect, knob, seconds).size
+    if count < 2 { thin_moments += 1 }
+    if count == 0 or thin_moments > most_thin_moments { return false }
   }
 
   true
 }
-
-fn time_of(moment: Int) -> F64 { loop_seconds * F64(moment) / F64(moment_count) }
 
 // The neighbors that a telling outline joins to the suspect, at one moment of the film.
 pub fn witnesses(
