@@ -10,8 +10,9 @@
   --cream: #f6ecd6;
 }
 
+html,
 body {
-  background: radial-gradient(circle at 35% 40%, #182238, #0a0d17 75%) fixed;
+  background: #0b0f1b;
 }
 
 /* The window is as large as the screen's height allows, with the bench beside it. */
@@ -30,6 +31,10 @@ main {
 
 .shop-window {
   grid-area: window;
+}
+
+.bench {
+  grid-area: bench;
 }
 
 h1 {

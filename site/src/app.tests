@@ -1,8 +1,29 @@
-import test_tabs { css, open_tab }
+import test_tabs { css, role }
+import ./helpers { first_puzzle, heading, open_shop, set_label }
 
 with test_tabs
 
-test "the page opens on a film that's playing across the heap" {
-  tab = open_tab("/")
+test "picking the faulty set marks it, and ends the search" {
+  (tab, puzzle) = (open_shop(), first_puzzle())
   expect tab.name_of(css("canvas")) == "The High Seas, playing across a heap of televisions"
+  expect tab.count(css(".set")) == 13
+  button = tab.bounding_box(set_label(puzzle))
+  tab.click(set_label(puzzle))
+  expect heading(tab) == "Well spotted!" and tab.count(css(".set")) == 0
+  expect tab.bounding_box(css(".over")) == button
+}
+
+test "a wrong pick gets a sticker, and costs one pick however often it's clicked" {
+  (tab, puzzle) = (open_shop(), first_puzzle())
+  tab.double_click(set_label(puzzle, after: 1))
+  expect tab.is_visible("{set_label(puzzle, after: 1)}, tested OK")
+  expect tab.count(css(".sticker")) == 1 and tab.has_text(css(".bench p"), "2 picks left.")
+  tab.click(set_label(puzzle))
+  expect heading(tab) == "That's the one"
+}
+
+test "three wrong picks have the faulty set pointed out" {
+  (tab, puzzle) = (open_shop(), first_puzzle())
+  for after in 1..=3 { tab.click(set_label(puzzle, after: after)) }
+  expect heading(tab) == "It's the marked set"
 }

@@ -1,5 +1,13 @@
 // The state of the game, and all that the player can do to it.
+import router
 import ./rules/puzzle
 import ./rules/round { Round }
 
-pub var round = Round(puzzle.deal(Random.below(1 << 40), :sea, :position, 30))
+// An address such as /?seed=7 deals the same puzzles every time.
+var seed = router.query("seed")?.to_int() else Random.below(1 << 40)
+
+pub var round = Round(puzzle.deal(@seed, :sea, :position, 30))
+
+pub fn pick(set: Int) { @round.pick(set) }
+
+pub fn give_up() { @round.give_up() }

@@ -3,7 +3,7 @@ import browser
 import ./game
 import ./paint/film
 import ./paint/scenery { Scenery, prepare }
-import ./rules/geometry { window_height, window_width }
+import ./rules/geometry { Rect, window_height, window_width }
 
 // The canvas has enough pixels to fill the browser's window sharply, up to a limit.
 fn density() -> F64 {
@@ -37,5 +37,39 @@ pub view ShopWindow() {
       aria-label="{game.round.puzzle.channel.title}, playing across a heap of televisions"
       on.mount={await play(element)}
     ></canvas>
+    if game.round.phase == :searching {
+      for i, set in game.round.puzzle.sets key i {
+        <Over box={set.cabinet}><SetButton set={i}/></Over>
+      }
+    } else {
+      puzzle = game.round.puzzle
+      <Over box={puzzle.sets[puzzle.culprit].cabinet}><div class="brackets"></div></Over>
+    }
   </div>
+}
+
+// Lays markup over a part of the canvas.
+view Over(box: Rect, children: view()) {
+  <div
+    class="over"
+    style.left="{box.left / window_width * 100.0}%"
+    style.top="{box.top / window_height * 100.0}%"
+    style.width="{box.width / window_width * 100.0}%"
+    style.height="{box.height / window_height * 100.0}%"
+  >
+    children()
+  </div>
+}
+
+// A cleared set's button stays enabled, so that it keeps the keyboard's focus.
+view SetButton(set: Int) {
+  live is_cleared = game.round.cleared.has(set)
+
+  <button
+    class="plain set"
+    aria-label="Set {set + 1}{if @is_cleared { ", tested OK" } else { "" }}"
+    on.click={game.pick(set)}
+  >
+    if @is_cleared { <span class="sticker">"Tested OK"</span> }
+  </button>
 }

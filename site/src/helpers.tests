@@ -1,0 +1,21 @@
+import test_tabs { BrowserTab, css, open_blank_tab }
+import ./rules/puzzle { Puzzle }
+
+// Given the seed, a test can deal the same puzzle as the page, and so know the answer.
+const seed = 7
+
+pub fn first_puzzle() -> Puzzle { puzzle.deal(seed, :sea, :position, 30) }
+
+pub fn open_shop() -> BrowserTab {
+  tab = open_blank_tab()
+  tab.set_frame_rate(5)
+  tab.visit("/?seed={seed}")
+  tab
+}
+
+// The label of the faulty set, or of one that comes `after` it.
+pub fn set_label(puzzle: Puzzle, after: Int = 0) -> Text {
+  "Set {(puzzle.culprit + after) % puzzle.sets.size + 1}"
+}
+
+pub fn heading(tab: BrowserTab) -> Text { tab.texts(css(".bench h2")).join("|") }
