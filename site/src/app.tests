@@ -1,4 +1,4 @@
-import test_tabs { css, role }
+import test_tabs { css }
 import ./helpers { first_puzzle, heading, open_shop, set_label }
 
 with test_tabs

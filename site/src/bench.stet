@@ -1,5 +1,7 @@
 // The workbench beside the window, which says what to do next and has the tools for it.
 import ./game
+import ./knob { RotaryKnob }
+import ./rules/fault { Knob }
 import ./rules/round { Finding, most_picks }
 
 pub view Bench() {
@@ -31,5 +33,29 @@ table headline(finding: Finding) -> Str {
 }
 
 view Tuning(finding: Finding) {
+  var shows_hint = false
+  live needed = game.round.puzzle.fault.knob
+
   <h2>{headline(finding)}</h2>
+  <p role="status">
+    if @shows_hint {
+      "The manual says to turn {@needed.label}, and to leave the others at 0."
+    } else {
+      "One knob is out by a few clicks. Turn it until the lines run true through the frames."
+    }
+  </p>
+  <div class="knobs">
+    for knob in Knob.all {
+      <RotaryKnob
+        label={knob.label}
+        dial={game.round.dial(knob)}
+        is_lit={@shows_hint and knob == @needed}
+        on.turn={game.turn(knob, value)}
+      />
+    }
+    <div class="tools">
+      <button class="small" on.click={game.center_knobs()}>"All to 0"</button>
+      <button class="small" on.click={@shows_hint = true}>"Hint"</button>
+    </div>
+  </div>
 }
