@@ -37,10 +37,16 @@ main {
   grid-area: bench;
 }
 
-h1 {
+main > header {
+  display: flex;
   grid-area: title;
+  align-items: end;
+}
+
+h1 {
+  flex: 1;
   color: var(--cream);
-  font-size: 2rem;
+  font-size: 1.7rem;
   line-height: 1.05;
 }
 

@@ -1,9 +1,20 @@
+import icons { Icon }
 import ./bench { Bench }
+import ./game
 import ./shop_window { ShopWindow }
 
 view Page() {
   <main class="dark">
-    <h1><small>"Fix the"</small>" Television Tower"</h1>
+    <header>
+      <h1><small>"Fix the"</small>" Television Tower"</h1>
+      <button
+        class="ghost icon"
+        aria-label={if game.is_paused { "Play" } else { "Pause" }}
+        on.click={game.toggle_pause()}
+      >
+        <Icon name={if game.is_paused { icons.play } else { icons.pause }}/>
+      </button>
+    </header>
     <ShopWindow/>
     <Bench/>
   </main>

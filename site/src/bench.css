@@ -7,7 +7,15 @@
   background: linear-gradient(#1b2336, #141a29);
 }
 
+.primary {
+  width: 100%;
+  min-height: 2.75rem;
+  font-size: 1rem;
+  font-weight: 700;
+}
+
 h2 {
+  font-family: var(--font-heading);
   color: var(--cream);
   font-size: 1.5rem;
   line-height: 1.15;
@@ -33,4 +41,37 @@ p {
   gap: 0.5rem;
   align-content: center;
   padding: 0.3rem;
+}
+
+.seamless { color: var(--mint) }
+
+.comparison {
+  display: grid;
+  grid-template-columns: 1fr 1fr;
+  gap: 0.5rem;
+}
+
+.reading {
+  display: grid;
+  gap: 0.1rem;
+  place-content: start;
+  padding: 0.5rem 0.6rem;
+  border: 1px solid #ffffff26;
+  border-radius: 10px;
+  color: var(--cream);
+  font-size: 0.85rem;
+  text-align: left;
+  white-space: normal;
+}
+
+.reading[aria-pressed="true"] {
+  border-color: var(--amber);
+  background: #ffc8571a;
+}
+
+.reading small {
+  display: flex;
+  gap: 0.35rem;
+  align-items: center;
+  color: #a9b2c7;
 }

@@ -1,12 +1,17 @@
 // The workbench beside the window, which says what to do next and has the tools for it.
+import icons { Icon }
 import ./game
 import ./knob { RotaryKnob }
 import ./rules/fault { Knob }
-import ./rules/round { Finding, most_picks }
+import ./rules/round { Finding, Round, most_picks }
 
 pub view Bench() {
   <section class="bench stack" aria-label="Workbench">
-    if game.round.finding is some(finding) { <Tuning finding={finding}/> } else { <Searching/> }
+    match game.round.finding {
+      none => <Searching/>
+      some(finding) if game.round.phase == :tuning => <Tuning finding={finding}/>
+      some(_) => <Verdict/>
+    }
   </section>
 }
 
@@ -58,4 +63,31 @@ view Tuning(finding: Finding) {
       <button class="small" on.click={@shows_hint = true}>"Hint"</button>
     </div>
   </div>
+  <button class="primary" on.click={game.melt()}>"Melt the frames"</button>
+}
+
+view Verdict() {
+  <h2 class.seamless={game.round.is_seamless()}>
+    if game.round.is_seamless() { "Seamless!" } else { "There's still a seam" }
+  </h2>
+  <div class="comparison" role="group" aria-label="Picture to show">
+    <Reading label="As found" round={game.round.as_found()} is_original={true}/>
+    <Reading label="Your repair" round={game.round} is_original={false}/>
+  </div>
+}
+
+// Says what's wrong with one version of the picture, and shows that version when it's pressed.
+view Reading(label: Str, round: Round, is_original: Bool) {
+  <button
+    class="plain reading"
+    aria-pressed={game.shows_original == is_original}
+    on.click={game.compare(is_original)}
+  >
+    <small><Icon name={icons.eye}/>{label}</small>
+    if round.is_seamless() { <span>"Perfect"</span> }
+    for knob in Knob.all {
+      error = round.error(round.puzzle.culprit, knob)
+      if error != 0 { <span>{knob.describe(error)}</span> }
+    }
+  </button>
 }

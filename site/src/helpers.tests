@@ -6,9 +6,11 @@ const seed = 7
 
 pub fn first_puzzle() -> Puzzle { puzzle.deal(seed, :sea, :position, 30) }
 
-pub fn open_shop() -> BrowserTab {
+// For someone who prefers stillness, the film waits on its first picture.
+pub fn open_shop(is_still: Bool = true) -> BrowserTab {
   tab = open_blank_tab()
   tab.set_frame_rate(5)
+  tab.set_reduced_motion(is_still)
   tab.visit("/?seed={seed}")
   tab
 }
@@ -19,3 +21,11 @@ pub fn set_label(puzzle: Puzzle, after: Int = 0) -> Text {
 }
 
 pub fn heading(tab: BrowserTab) -> Text { tab.texts(css(".bench h2")).join("|") }
+
+// Clicks the faulty knob toward its cure, and stops `short` clicks before it.
+pub fn repair(tab: BrowserTab, puzzle: Puzzle, short: Int = 0) {
+  fault = puzzle.fault
+  for _ in short..fault.clicks.abs() {
+    tab.click("Turn {fault.knob.label} {if fault.clicks > 0 { "down" } else { "up" }}")
+  }
+}

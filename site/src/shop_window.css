@@ -62,11 +62,11 @@ canvas {
 .brackets {
   --corner: linear-gradient(#000 0 0) no-repeat;
 
-  inset: -0.4cqw;
-  border: 0.45cqw solid white;
+  inset: -0.6cqw;
+  border: 0.65cqw solid white;
   border-radius: 0.6cqw;
   mask: var(--corner) 0 0, var(--corner) 100% 0, var(--corner) 0 100%, var(--corner) 100% 100%;
-  mask-size: 2.6cqw 2.6cqw;
+  mask-size: 3.4cqw 3.4cqw;
   animation: stamp 0.35s ease-out;
 }
 

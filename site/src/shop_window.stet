@@ -13,19 +13,14 @@ fn density() -> F64 {
 }
 
 fn play(canvas: HTMLCanvasElement) {
-  var seconds = 0.0, last_frame = await Window.next_frame()
   loop {
     (sets, painted_density) = (game.round.puzzle.sets, density())
     pen = prepare(canvas, painted_density)
     front = Scenery(sets, painted_density)
     while sets == game.round.puzzle.sets and painted_density == density() {
-      film.paint(pen, game.round, seconds)
-      front.paint(pen)
-
-      // A hidden tab gets no frames, so a long gap counts as a short one.
-      now = await Window.next_frame()
-      seconds += min(now - last_frame, 250.0) / 1000.0
-      last_frame = now
+      film.paint(pen, game.shown, game.film_seconds)
+      front.paint(pen, sets, game.melted)
+      _ = await Window.next_frame()
     }
   }
 }

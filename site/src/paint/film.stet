@@ -1,9 +1,10 @@
 // Paints the film, which the cabinets then cover.
 import browser
+import /site/src/channels/channel { Channel }
 import /site/src/rules/distortion { Distortion }
+import /site/src/rules/geometry { Rect }
 import /site/src/rules/heap { Television }
 import /site/src/rules/round { Round }
-import /site/src/channels/channel { Channel }
 import /site/src/rules/shape { Shape }
 import ./brush { Pen, trace_box, trace_points }
 
@@ -32,11 +33,24 @@ fn paint_distorted(
   }
 
   pen.save()
-  trace_box(pen, set.cabinet, 0)
+  trace_box(pen, on_whole_pixels(set.cabinet, pen.get_transform().a), 0)
   pen.clip()
   paint_shapes(pen, picture)
   pen.restore()
 }
+
+// Clipping through the middle of a pixel would leave a hairline, which would pass for a seam.
+fn on_whole_pixels(box: Rect, density: F64) -> Rect {
+  (left, top) = (snap(box.left, density), snap(box.top, density))
+  Rect {
+    left,
+    top,
+    width: snap(box.right(), density) - left,
+    height: snap(box.bottom(), density) - top,
+  }
+}
+
+fn snap(edge: F64, density: F64) -> F64 { (edge * density).round() / density }
 
 fn paint_shapes(pen: Pen, picture: [Shape]) {
   for shape in picture {

@@ -85,6 +85,9 @@ pub fn Round.center_knobs(edit self) {
   if @phase == :tuning { @dials = [0; 5] }
 }
 
+// The same round, with the knobs as the player found them.
+pub fn Round.as_found(self) -> Round { Round { ..self, dials: [0; 5] } }
+
 // Ends the round, and returns its line for the logbook. A round can only be ended once.
 pub fn Round.melt(edit self) -> Job? {
   claim (result is none) == (old @phase != :tuning) and @phase != :tuning
