@@ -20,7 +20,8 @@ main {
   display: grid;
   grid-template:
     "window title" auto
-    "window bench" 1fr
+    "window bench" auto
+    "window scores" 1fr
     / minmax(0, max(26rem, (100dvh - 2rem) * 1.2)) 22rem;
   gap: 0.75rem 1.5rem;
   align-items: start;
@@ -31,6 +32,10 @@ main {
 
 .shop-window {
   grid-area: window;
+}
+
+.scorecard {
+  grid-area: scores;
 }
 
 .bench {

@@ -1,6 +1,9 @@
 import icons { Icon }
+import widgets/dialog
+import widgets/tooltips
 import ./bench { Bench }
 import ./game
+import ./scorecard { Certificate, Scorecard }
 import ./shop_window { ShopWindow }
 
 view Page() {
@@ -17,5 +20,9 @@ view Page() {
     </header>
     <ShopWindow/>
     <Bench/>
+    <Scorecard/>
+    if game.is_closed { <Certificate/> }
+    <dialog.ConfirmDialog/>
+    <tooltips.Tooltips/>
   </main>
 }

@@ -74,6 +74,11 @@ view Verdict() {
     <Reading label="As found" round={game.round.as_found()} is_original={true}/>
     <Reading label="Your repair" round={game.round} is_original={false}/>
   </div>
+  if game.is_day_over {
+    <button class="primary" on.click={game.close_shop()}>"Close the shop"</button>
+  } else {
+    <button class="primary" on.click={game.next_job()}>"Next job"</button>
+  }
 }
 
 // Says what's wrong with one version of the picture, and shows that version when it's pressed.

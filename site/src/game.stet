@@ -1,15 +1,27 @@
 // The state of the game, and all that the player can do to it.
 import router
+import storage
 import ./rules/fault { Knob }
-import ./rules/puzzle
+import ./rules/logbook { Job, Logbook, jobs_per_day }
+import ./rules/puzzle { next_puzzle }
 import ./rules/round { Round }
 
 const melt_seconds = 2.6
 
-// An address such as /?seed=7 deals the same puzzles every time.
-var seed = router.query("seed")?.to_int() else Random.below(1 << 40)
+// An address such as /?seed=7 deals the same puzzle whenever the logbook is the same.
+fn seed() -> Int { router.query("seed")?.to_int() else Random.below(1 << 40) }
 
-pub var round = Round(puzzle.deal(@seed, :sea, :position, 30))
+live saved = storage.slot("logbook", Logbook {})
+pub live book = @saved.value
+
+pub var round = Round(next_puzzle(@book, seed()))
+
+// A round is in the logbook from the moment that its frames melt. Another tab may have wiped it.
+pub live job_index = max(@book.jobs.size - (if @round.phase == :revealed { 1 } else { 0 }), 0)
+pub live day = @job_index / jobs_per_day + 1
+pub live today: List<Job> = @book.jobs[(@day - 1) * jobs_per_day..]
+pub live is_day_over = @today.size == jobs_per_day
+pub var is_closed = false
 
 // After the melt, the player can look back at the fault as it was.
 pub var shows_original = false
@@ -47,8 +59,22 @@ pub fn turn(knob: Knob, clicks: Int) { @round.turn(knob, clicks) }
 pub fn center_knobs() { @round.center_knobs() }
 
 pub fn melt() {
-  _ = @round.melt() else return
+  job = @round.melt() else return
+  @saved.change(it => it.jobs.push(job))
   if prefers_stillness() { @melted = 1.0 }
 }
 
 pub fn compare(shows_original: Bool) { @shows_original = shows_original }
+
+pub fn close_shop() { @is_closed = true }
+
+pub fn next_job() {
+  @round = Round(next_puzzle(@book, seed()))
+  (@film_seconds, @melted) = (0.0, 0.0)
+  (@shows_original, @is_closed) = (false, false)
+}
+
+pub fn start_over() {
+  @saved.set(Logbook {})
+  next_job()
+}

@@ -1,10 +1,11 @@
 import test_tabs { BrowserTab, css, open_blank_tab }
+import ./rules/logbook { Logbook }
 import ./rules/puzzle { Puzzle }
 
 // Given the seed, a test can deal the same puzzle as the page, and so know the answer.
-const seed = 7
+pub const seed = 9
 
-pub fn first_puzzle() -> Puzzle { puzzle.deal(seed, :sea, :position, 30) }
+pub fn first_puzzle() -> Puzzle { puzzle.next_puzzle(Logbook {}, seed) }
 
 // For someone who prefers stillness, the film waits on its first picture.
 pub fn open_shop(is_still: Bool = true) -> BrowserTab {

@@ -4,6 +4,7 @@ import /site/src/channels/channel { Channel }
 import ./evidence { has_evidence }
 import ./fault { Fault, Grains, Kind, random_fault }
 import ./heap { Television }
+import ./logbook { Logbook }
 
 // Only this file can make a Puzzle, so no fault is ever placed where there's nothing to see.
 pub type Puzzle {
@@ -29,4 +30,12 @@ pub fn deal(seed: Int, channel: Channel, kind: Kind, size: Grains) -> Puzzle {
       }
     }
   }
+}
+
+// The channels take turns, and the fault is of a kind that's due, at the size that it has reached.
+pub fn next_puzzle(book: Logbook, seed: Int) -> Puzzle {
+  number = book.jobs.size
+  var rng = random.stream(seed, number)
+  kind = rng.choice(book.kinds_due()) else panic("some kind has come up least")
+  deal(rng.below(1 << 40), Channel.all[number % Channel.all.size], kind, book.next_size(kind))
 }

@@ -1,0 +1,65 @@
+.scorecard,
+.certificate {
+  display: grid;
+  grid-template-columns: minmax(0, 1fr);
+  gap: 0.55rem;
+}
+
+.scorecard { padding: 0 0.4rem }
+
+header,
+footer {
+  display: flex;
+  align-items: baseline;
+  justify-content: space-between;
+}
+
+h2 {
+  color: var(--cream);
+  font-family: var(--font-heading);
+  font-size: 1.15rem;
+}
+
+.progress { color: #a9b2c7 }
+.rank { color: var(--amber); font: italic 1.05rem var(--font-heading) }
+
+.lamps {
+  display: flex;
+  gap: 0.3rem;
+}
+
+i {
+  flex: 1;
+  aspect-ratio: 4 / 3;
+  border: 2px solid #8a4a48;
+  border-radius: 30%;
+}
+
+.unlit { border-color: #283047 }
+.noticed { border-color: var(--amber) }
+.seamless { background: var(--mint); box-shadow: inset 0 0 0 2px #0b0f1b }
+
+.gauge {
+  display: block;
+  padding: 0.1rem 0.5rem;
+  border-radius: 5px;
+  background: #ffffff0d linear-gradient(90deg, #1b5661, #23806f) no-repeat;
+  color: var(--cream);
+}
+
+.scorecard :global(td),
+.scorecard :global(th) {
+  height: auto;
+  padding-block: 0.25rem;
+}
+
+.certificate {
+  gap: 0.9rem;
+  text-align: center;
+}
+
+.certificate h2 {
+  color: var(--amber);
+  font-size: 2rem;
+  line-height: 1.1;
+}
