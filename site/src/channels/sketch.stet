@@ -111,6 +111,21 @@ pub fn Sketch.sunburst(edit self, color: Color, center: Point, rays: Int, angle:
   for ray in 0..rays { @beam(color, center, angle + pitch * F64(ray), pitch / 4.0) }
 }
 
+// Twinkling stars, which the golden angle scatters evenly.
+pub fn Sketch.stars(edit self, turn: F64) {
+  middle = Point(window_width, window_height) / 2.0
+  for i in 1..=50 {
+    n = F64(i)
+    size = 5.0 + 2.0 * (turn * 8.0 + n).sin()
+    @radial(
+      0xfff4d6,
+      middle + polar(95.0 * n.sqrt(), n * 2.4),
+      8,
+      at => size * (1.0 + 0.55 * (at * 4.0).cos()),
+    )
+  }
+}
+
 // Fills everything below a curve, which gives a y for each x.
 pub fn Sketch.ground(edit self, color: Color, curve: fn(F64) -> F64) {
   steps = 156

@@ -6,9 +6,10 @@ import ./geometry { Point, Rect }
 import ./heap { Television, are_neighbors }
 import ./shape { Shape, brightness, color_at }
 
-// The film is examined every half second, and a third of those moments may have a lone witness.
-const moments = List.filled_by(48, i => loop_seconds * F64(i) / 48.0)
-const most_thin_moments = 16
+// The film is examined about four times a second, and a third of those moments may have a lone
+// witness. The count is prime, so they don't keep catching a repeating motion in the same poses.
+const moments = List.filled_by(97, i => loop_seconds * F64(i) / 97.0)
+const most_thin_moments = 32
 
 // What an outline needs, to count as evidence.
 const least_speed = 4.0       // It moves sideways by this many pixels a second.
@@ -26,7 +27,7 @@ const blink = 0.02
 pub fn has_evidence(sets: [Television], channel: Channel, suspect: Int, knob: Knob) -> Bool {
   claim result
     == ((every time in moments { witnesses(sets, channel, suspect, knob, time).size >= 1 })
-      and moments.count(time => witnesses(sets, channel, suspect, knob, time).size < 2) <= 16)
+      and moments.count(time => witnesses(sets, channel, suspect, knob, time).size < 2) <= 32)
 
   var thin_moments = 0
   for i, seconds in moments {
@@ -58,9 +59,10 @@ type Glimpse { now: List<Shape>, soon: List<Shape> }
 
 fn Glimpse.witnesses(self, sets: [Television], suspect: Int, knob: Knob) -> Set<Int> {
   screens = sets.map(set => set.screen().inset(screen_edge))
+  nearby = screens[suspect].inset(-longest_hidden)
   var found = Set<Int>()
   for i, shape in @now {
-    for (a, b) in crossings(shape.outline, @soon[i].outline, screens) {
+    for (a, b) in crossings(shape.outline, @soon[i].outline, screens, nearby) {
       (here, there) = if a.screen == suspect { (a, b) } else { (b, a) }
       if here.screen != suspect or found.has(there.screen) { continue }
       is_telling = are_neighbors(sets[suspect], sets[there.screen])
@@ -79,18 +81,29 @@ fn Glimpse.witnesses(self, sets: [Television], suspect: Int, knob: Knob) -> Set<
 type Sighting { screen: Int, at: Point, normal: Point, speed: F64 }
 
 // Walks along an outline. Each time that it passes from one screen to another, this gives the last
-// sighting on the first and the first on the second.
-fn crossings(outline: [Point], soon: [Point], screens: [Rect]) -> List<(Sighting, Sighting)> {
+// sighting on the first and the first on the second. It skips what lies outside `nearby`.
+fn crossings(
+  outline: [Point],
+  soon: [Point],
+  screens: [Rect],
+  nearby: Rect,
+) -> List<(Sighting, Sighting)> {
   var found = List<(Sighting, Sighting)>(), latest: Sighting? = none, hidden = 0.0
   for corner, from in outline {
     next = (corner + 1) % outline.size
     edge = outline[next] - from
     length = edge.length()
+    if not nearby.inset(-length).contains(from) {
+      latest = none
+      continue
+    }
+
     paces = (length / pace).ceil()
     for step in 0..paces.to_int_clamped() {
       part = (F64(step) + 0.5) / paces
       at = from + edge * part
       hidden += length / paces
+      if not nearby.contains(at) { continue }
       screen = screens.find_where(screen => screen.contains(at)) else continue
       normal = Point(-edge.y, edge.x) / length
       moved = soon[corner] + (soon[next] - soon[corner]) * part - at

@@ -11,3 +11,12 @@ test "a dealt fault can also be seen between the moments that were examined" {
       >= 1
   }
 }
+
+test "on every channel, many of the sets could be the faulty one" {
+  set_time_limit(120s)
+  channel = each(Channel.all)
+  var rng = random.new(3)
+  sets = heap.stack(edit rng)
+  expect List.filled_by(sets.size, i => i).count(set => has_evidence(sets, channel, set, :timing))
+    >= 6
+}
