@@ -24,6 +24,7 @@ main {
     "window scores" 1fr
     / minmax(0, max(26rem, (100dvh - 2rem) * 1.2)) 22rem;
   gap: 0.75rem 1.5rem;
+  align-content: start;
   align-items: start;
   justify-content: center;
   padding: 1rem;
@@ -60,4 +61,30 @@ h1 small {
   color: var(--amber);
   font-size: 0.55em;
   font-style: italic;
+}
+
+/* On an upright screen the bench goes under the window, which stays in sight of the knobs. */
+@media (max-width: 52rem) and (orientation: portrait), (max-aspect-ratio: 4 / 5) {
+  main {
+    grid-template: "title" "window" "bench" "scores" / minmax(0, 64dvh);
+    gap: 0.5rem;
+    padding: 0.5rem;
+  }
+
+  h1 { font-size: 1.35rem }
+}
+
+@media (max-height: 30rem) and (orientation: landscape) {
+  main {
+    grid-template-columns: minmax(0, calc((100dvh - 1rem) * 1.2)) 20rem;
+    gap: 0.5rem;
+    padding: 0.5rem;
+  }
+}
+
+@media (orientation: landscape) {
+  main > div.shop-window {
+    position: sticky;
+    top: 0.5rem;
+  }
 }

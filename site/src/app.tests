@@ -27,3 +27,23 @@ test "three wrong picks have the faulty set pointed out" {
   for after in 1..=3 { tab.click(set_label(puzzle, after: after)) }
   expect heading(tab) == "It's the marked set"
 }
+
+test "a round can be played from the keyboard" {
+  (tab, puzzle) = (open_shop(), first_puzzle())
+  tab.press_in(set_label(puzzle), "enter")
+  for key in ["tab", "tab", "down", "down", "down"] { tab.press(key) }
+  tab.press_in("Melt the frames", "enter")
+  expect heading(tab) == "Seamless!" and tab.is_focused(css(".bench h2"))
+}
+
+test "the whole heap and all its knobs are in sight together, on a phone or a laptop" {
+  (width, height) = each((375, 740), (820, 1180), (1280, 680))
+  tab = open_shop()
+  tab.resize(width, height)
+  tab.click("Show me which")
+  expect not tab.overflows_horizontally(css("html"))
+  for part in ["canvas", ".knobs"] {
+    box = tab.bounding_box(css(part))
+    expect box.y >= 0.0 and box.y + box.height <= F64(height)
+  }
+}

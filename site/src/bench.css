@@ -75,3 +75,11 @@ p {
   align-items: center;
   color: #a9b2c7;
 }
+
+h2:focus { outline: none }
+
+@media (max-width: 52rem), (max-height: 50rem) {
+  .bench { --gap: 0.5rem; padding: 0.75rem }
+  .knobs { grid-template-columns: repeat(5, minmax(0, 1fr)); gap: 0; padding: 0.2rem }
+  .tools { grid-column: 1 / -1; grid-template-columns: 1fr 1fr }
+}

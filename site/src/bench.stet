@@ -5,6 +5,7 @@ import ./knob { RotaryKnob }
 import ./rules/fault { Knob }
 import ./rules/round { Finding, Round, most_picks }
 
+// Each stage's heading takes the focus, since the button that led to it has gone.
 pub view Bench() {
   <section class="bench stack" aria-label="Workbench">
     match game.round.finding {
@@ -18,7 +19,7 @@ pub view Bench() {
 view Searching() {
   live picks_left = most_picks - game.round.cleared.size
 
-  <h2>"Which set is wrong?"</h2>
+  <h2 tabindex="-1" autofocus>"Which set is wrong?"</h2>
   <p role="status">
     if game.round.cleared.is_empty() {
       "One picture runs across all these screens, but one set is shifted, zoomed, tilted or late. "
@@ -41,7 +42,7 @@ view Tuning(finding: Finding) {
   var shows_hint = false
   live needed = game.round.puzzle.fault.knob
 
-  <h2>{headline(finding)}</h2>
+  <h2 tabindex="-1" autofocus>{headline(finding)}</h2>
   <p role="status">
     if @shows_hint {
       "The manual says to turn {@needed.label}, and to leave the others at 0."
@@ -67,7 +68,7 @@ view Tuning(finding: Finding) {
 }
 
 view Verdict() {
-  <h2 class.seamless={game.round.is_seamless()}>
+  <h2 tabindex="-1" autofocus class.seamless={game.round.is_seamless()}>
     if game.round.is_seamless() { "Seamless!" } else { "There's still a seam" }
   </h2>
   <div class="comparison" role="group" aria-label="Picture to show">

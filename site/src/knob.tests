@@ -33,8 +33,8 @@ test "a drag turns a knob in whole clicks, until it's let go" {
   tab.point_at(zoom, -20, 30)
   expect readings(tab) == "0 0 -3 0 0"
   tab.pointer_up()
-  tab.point_at(zoom, 10, 30)
-  tab.point_at(zoom, 60, 30)
+  tab.point_at(zoom, 4, 30)
+  tab.point_at(zoom, 54, 30)
   expect readings(tab) == "0 0 -3 0 0"
 }
 
