@@ -17,6 +17,8 @@ body {
 
 /* The window is as large as the screen's height allows, with the bench beside it. */
 main {
+  --background: #0b0f1b;
+
   display: grid;
   grid-template:
     "window title" auto
@@ -46,11 +48,20 @@ main {
 main > header {
   display: flex;
   grid-area: title;
+  gap: 0;
   align-items: end;
+}
+
+main dialog {
+  --background: #161d2e;
+
+  border-color: #d9b36c88;
+  background: var(--background);
 }
 
 h1 {
   flex: 1;
+  margin: 0;
   color: var(--cream);
   font-size: 1.7rem;
   line-height: 1.05;

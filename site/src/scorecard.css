@@ -5,7 +5,11 @@
   gap: 0.55rem;
 }
 
-.scorecard { padding: 0 0.4rem }
+.scorecard { padding: 0.3rem 0.4rem 0 }
+
+.certificate :global(:is(table, thead, tr, th, td)) { background: none }
+
+.legend { color: #a9b2c7 }
 
 header,
 footer {
@@ -15,6 +19,7 @@ footer {
 }
 
 h2 {
+  margin: 0;
   color: var(--cream);
   font-family: var(--font-heading);
   font-size: 1.15rem;

@@ -45,6 +45,7 @@ pub view Certificate() {
         "and made {@seamless.with_noun("seamless repair", "seamless repairs")}."
       </p>
       <Lamps/>
+      <small class="legend">"A gold rim means spotted, and a green screen means seamless."</small>
       <Scores/>
       <button class="primary" autofocus on.click={game.next_job()}>"Open up tomorrow"</button>
     </div>

@@ -3,7 +3,7 @@
   aspect-ratio: 6 / 5;
   overflow: hidden;
   border-radius: 14px;
-  box-shadow: 0 0 0 1px #d9b36c55, 0 24px 70px #000a;
+  box-shadow: 0 0 0 1px #d9b36c55;
   container-type: inline-size;
 }
 

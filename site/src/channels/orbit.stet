@@ -8,7 +8,7 @@ const hub = Point(540, 470)
 pub fn draw(turn: F64) -> Sketch {
   var scene = Sketch {}
   scene.backdrop(0x15103a)
-  scene.ripples(0x33266f, hub, 150, turn / tau * 6.0)
+  scene.ripples(0x3d3194, hub, 150, turn / tau * 6.0)
   scene.glow(24, (edit light) => light.sunburst(0xe468c8, hub, 14, -turn * 5.0 / 14.0))
   scene.stars(turn)
 

@@ -1,9 +1,10 @@
 // Paints the shop round the heap, with a hole where each set stands.
 import browser
-import /site/src/rules/geometry { Point, Rect, window_height, window_width }
+import /site/src/rules/geometry { Rect, window_height, window_width }
 import /site/src/rules/heap { Television, shelf_top }
 import ./brush { Pen, fill_box, shade_box }
 import ./cabinet { corner_radius }
+import ./props
 
 pub fn paint(pen: Pen, sets: [Television]) {
   paint_wall(pen)
@@ -13,6 +14,7 @@ pub fn paint(pen: Pen, sets: [Television]) {
     }
   }
 
+  props.paint(pen, sets)
   paint_shelf(pen)
 
   pen.global_composite_operation = :destination_out
