@@ -27,7 +27,7 @@ It's written in Stet, whose pages are experimental. This one has only been tried
 
 **The scorecard is honest.** It's proved that a round yields at most one line for the logbook, with its fault's kind and size, and that the figure worked out for each kind is the smallest of those logged as noticed.
 
-The proofs are about calls that return, and say nothing of what's drawn. These are only tested: the painting, whose pixels are read back and compared with the film's shapes; the controls, the words and the saving; the stacking of the heap; and how faults shrink and grow.
+The proofs are about calls that return, and say nothing of what's drawn. These are only tested: the painting, whose pixels are read back and compared with the film's shapes; the controls, the words and the saving; the stacking of the heap; and how faults shrink and grow. No test listens to the sounds.
 
 ## The code
 

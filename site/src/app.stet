@@ -5,6 +5,7 @@ import ./bench { Bench }
 import ./game
 import ./scorecard { Certificate, Scorecard }
 import ./shop_window { ShopWindow }
+import ./sound
 
 view Page() {
   <main class="dark">
@@ -16,6 +17,13 @@ view Page() {
         on.click={game.toggle_pause()}
       >
         <Icon name={if game.is_paused { icons.play } else { icons.pause }}/>
+      </button>
+      <button
+        class="ghost icon"
+        aria-label={if sound.is_muted { "Unmute" } else { "Mute" }}
+        on.click={sound.toggle()}
+      >
+        <Icon name={if sound.is_muted { icons.volume_x } else { icons.volume_2 }}/>
       </button>
     </header>
     <ShopWindow/>

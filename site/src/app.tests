@@ -47,3 +47,11 @@ test "the whole heap and all its knobs are in sight together, on a phone or a la
     expect box.y >= 0.0 and box.y + box.height <= F64(height)
   }
 }
+
+test "muting outlasts a reload" {
+  tab = open_shop()
+  tab.click("Mute")
+  tab.reload()
+  tab.click("Unmute")
+  expect tab.is_visible("Mute")
+}

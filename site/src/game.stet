@@ -5,6 +5,7 @@ import ./rules/fault { Knob }
 import ./rules/logbook { Job, Logbook, jobs_per_day }
 import ./rules/puzzle { next_puzzle }
 import ./rules/round { Round }
+import ./sound
 
 const melt_seconds = 2.6
 
@@ -50,17 +51,25 @@ task keep_time {
 
 pub fn toggle_pause() { @is_paused = not @is_paused }
 
-pub fn pick(set: Int) { @round.pick(set) }
+pub fn pick(set: Int) {
+  @round.pick(set)
+  if set == @round.puzzle.culprit { sound.chime() } else { sound.buzz() }
+}
 
 pub fn give_up() { @round.give_up() }
 
-pub fn turn(knob: Knob, clicks: Int) { @round.turn(knob, clicks) }
+pub fn turn(knob: Knob, clicks: Int) {
+  before = @round.dial(knob)
+  @round.turn(knob, clicks)
+  if @round.dial(knob) != before { sound.click() }
+}
 
 pub fn center_knobs() { @round.center_knobs() }
 
 pub fn melt() {
   job = @round.melt() else return
   @saved.change(it => it.jobs.push(job))
+  if job.was_seamless { sound.fanfare() } else { sound.sigh() }
   if prefers_stillness() { @melted = 1.0 }
 }
 
