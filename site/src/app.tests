@@ -55,3 +55,17 @@ test "muting outlasts a reload" {
   tab.click("Unmute")
   expect tab.is_visible("Mute")
 }
+
+test "a double click on Melt doesn't skip the verdict, however long that is" {
+  tab = open_shop()
+  tab.resize(1280, 720)
+  tab.click("Show me which")
+  for label in ["Horizontal", "Zoom", "Tilt", "Timing"] { tab.click("Turn {label} up") }
+  tab.double_click("Melt the frames")
+  expect heading(tab) == "There's still a seam" and tab.count(css(".lamps [role=img]")) == 1
+}
+
+test "random clicks and reloads never break the page" {
+  set_time_limit(120s)
+  open_shop().run_random_steps(40)
+}

@@ -75,11 +75,15 @@ view Verdict() {
     <Reading label="As found" round={game.round.as_found()} is_original={true}/>
     <Reading label="Your repair" round={game.round} is_original={false}/>
   </div>
-  if game.is_day_over {
-    <button class="primary" on.click={game.close_shop()}>"Close the shop"</button>
-  } else {
-    <button class="primary" on.click={game.next_job()}>"Next job"</button>
-  }
+  <button class="primary" on.click={move_on(event)}>
+    if game.is_day_over { "Close the shop" } else { "Next job" }
+  </button>
+}
+
+// This button can appear where "Melt the frames" was, so a double click there would skip the melt.
+fn move_on(event: PointerEvent) {
+  if event.click_count > 1 { return }
+  if game.is_day_over { game.close_shop() } else { game.next_job() }
 }
 
 // Says what's wrong with one version of the picture, and shows that version when it's pressed.

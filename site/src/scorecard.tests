@@ -67,3 +67,14 @@ test "the twelfth job ends a day, whose certificate counts only that day's jobs"
   tab.click("Open up tomorrow")
   expect progress(tab) == "Day 3, job 1 of 12" and heading(tab) == "Which set is wrong?"
 }
+
+test "two tabs share the logbook, and one carries on after the other wipes it" {
+  (first, second) = (open_shop(), open_shop())
+  for tab in [first, second] { tab.click("Show me which") }
+  for tab in [first, second] { tab.click("Melt the frames") }
+  expect first.count(css(".lamps [role=img]")) == 2
+  second.click("Start over")
+  second.click("Wipe it")
+  first.click("Next job")
+  expect progress(first) == "Day 1, job 1 of 12"
+}
