@@ -25,7 +25,7 @@ It's written in Stet, whose pages are experimental. This one has only been tried
 
 **A fault goes only where there's evidence.** A neighbor is a *witness* while a visible, moving outline runs between its screen and the faulty one, in a way that this kind of fault would break. The 24-second film is examined at 97 moments. It's proved that every puzzle has two or more witnesses at once at two thirds of those moments, and at least one at all of them. That holds because the rule is checked on every deal, which tries sets and heaps until one passes. Finding the witnesses is only tested, and so is that a deal ends. The quarter of a second between two moments is only spot-checked, so the evidence could lapse that briefly.
 
-**The scorecard is honest.** It's proved that a round yields at most one line for the logbook, with its fault's kind and size, and that the figure worked out for each kind is the smallest of those logged as noticed.
+**The scorecard is honest.** It's proved that a round's line for the logbook has its fault's kind and size, and that the figure worked out for each kind is the smallest of those logged as noticed.
 
 The proofs are about calls that return, and say nothing of what's drawn. These are only tested: the painting, whose pixels are read back and compared with the film's shapes; the controls, the words and the saving; the stacking of the heap; and how faults shrink and grow. No test listens to the sounds.
 

@@ -7,7 +7,10 @@
 
 .scorecard { padding: 0.3rem 0.4rem 0 }
 
-.certificate :global(:is(table, thead, tr, th, td)) { background: none }
+.scorecard :global(:is(div, table, thead, tr, th, td)),
+.certificate :global(:is(div, table, thead, tr, th, td)) {
+  background: none;
+}
 
 .legend { color: #a9b2c7 }
 
