@@ -75,6 +75,12 @@ pub fn Knob.describe(self, error: Int) -> Text {
 
 // Makes a fault of one of the `sizes`, which takes from two to five clicks to cure.
 pub fn random_fault(edit rng: Rng, kind: Kind, size: Grains) -> Fault {
+  proved require sizes.has(size)
+  claim never panics
+  claim result.knob.kind == kind and result.size() == size
+  claim 2 <= result.clicks.abs() <= 5 and result.step <= coarsest_step
+  claim if kind == :timing { result.clicks < 0 }
+
   knob = rng.choice(Knob.all.filter(knob => knob.kind == kind)) else panic("every kind has a knob")
   counts = [2, 3, 4, 5].filter(count => size % count == 0 and size / count <= coarsest_step)
   count = rng.choice(counts) else panic("{size} grains can't be split into clicks")

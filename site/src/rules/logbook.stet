@@ -21,10 +21,16 @@ pub fn Logbook.smallest_noticed(self, kind: Kind) -> Grains? {
   @jobs.filter(job => job.kind == kind and job.was_noticed).map(job => job.size).min()
 }
 
-pub fn Logbook.of_kind(self, kind: Kind) -> List<Job> { @jobs.filter(job => job.kind == kind) }
+pub fn Logbook.of_kind(self, kind: Kind) -> List<Job> {
+  claim result.size == @jobs.count(job => job.kind == kind)
+
+  @jobs.filter(job => job.kind == kind)
+}
 
 // A kind's faults go two sizes down after one is noticed, and one size up after one is missed.
 pub fn Logbook.next_size(self, kind: Kind) -> Grains {
+  claim sizes.has(result)
+
   var rung = 1
   for job in @of_kind(kind) {
     rung = (rung + (if job.was_noticed { 2 } else { -1 })).clamp(0, sizes.size - 1)
@@ -35,6 +41,10 @@ pub fn Logbook.next_size(self, kind: Kind) -> Grains {
 
 // The kinds that have come up least. Choosing among these shares a day evenly.
 pub fn Logbook.kinds_due(self) -> List<Kind> {
+  claim every kind: Kind {
+    result.has(kind) == (every other: Kind { @of_kind(kind).size <= @of_kind(other).size })
+  }
+
   Kind.all.filter(kind => Kind.all.all(other => @of_kind(kind).size <= @of_kind(other).size))
 }
 

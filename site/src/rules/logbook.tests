@@ -28,6 +28,45 @@ test "faults shrink as they're noticed and grow as they're missed, within the si
   expect sizes_dealt([false; 3]) == [30, 40, 40]
 }
 
+// Finds the next size by the sizes' own values, without the list's positions.
+fn size_after(size: Grains, was_noticed: Bool) -> Grains {
+  if was_noticed {
+    match size {
+      40 => 20
+      30 => 16
+      20 => 12
+      16 => 8
+      12 => 6
+      8 => 4
+      6 => 3
+      else => 2
+    }
+  } else {
+    match size {
+      2 => 3
+      3 => 4
+      4 => 6
+      6 => 8
+      8 => 12
+      12 => 16
+      16 => 20
+      20 => 30
+      else => 40
+    }
+  }
+}
+
+test "a job changes the next size of its own kind alone, however its repair went" (
+  jobs: List<Job>,
+) {
+  var book = Logbook {}, wanted: [Grains; 4] = [30; 4]
+  for done in jobs {
+    book.jobs.push(done)
+    wanted[Int(done.kind)] = size_after(wanted[Int(done.kind)], done.was_noticed)
+    for kind in Kind.all { expect book.next_size(kind) == wanted[Int(kind)] }
+  }
+}
+
 test "a day has three jobs of each kind, and a perfect first day makes an engineer" (
   choices: [u8; 12],
 ) {

@@ -2,7 +2,7 @@
 import random
 import /site/src/channels/channel { Channel }
 import ./evidence { has_evidence }
-import ./fault { Fault, Grains, Kind, random_fault }
+import ./fault { Fault, Grains, Kind, random_fault, sizes }
 import ./heap { Television }
 import ./logbook { Logbook }
 
@@ -18,6 +18,9 @@ pub type Puzzle {
 
 // Tries the sets in a random order. If none of them has evidence, the heap is stacked again.
 pub fn deal(seed: Int, channel: Channel, kind: Kind, size: Grains) -> Puzzle {
+  proved require sizes.has(size)
+  claim result.channel == channel and result.fault.knob.kind == kind and result.fault.size() == size
+
   var rng = random.new(seed)
   fault = random_fault(edit rng, kind, size)
   loop {
@@ -34,6 +37,10 @@ pub fn deal(seed: Int, channel: Channel, kind: Kind, size: Grains) -> Puzzle {
 
 // The channels take turns, and the fault is of a kind that's due, at the size that it has reached.
 pub fn next_puzzle(book: Logbook, seed: Int) -> Puzzle {
+  claim Int(result.channel) == book.jobs.size % 4
+  claim book.kinds_due().has(result.fault.knob.kind)
+  claim result.fault.size() == book.next_size(result.fault.knob.kind)
+
   number = book.jobs.size
   var rng = random.stream(seed, number)
   kind = rng.choice(book.kinds_due()) else panic("some kind has come up least")
