@@ -22,3 +22,13 @@ test "a film fills the window, and starts again without a jump" {
     }
   }
 }
+
+// The evidence is only examined on the first time through.
+test "a film repeats every 24 seconds, and a late set starts on its end" {
+  channel = each(Channel.all)
+  for laps in [-1.0, 1.0, 1000.0] {
+    expect channel.picture(23.25 + laps * 24.0) == channel.picture(23.25)
+  }
+
+  expect channel.picture(23.25) != channel.picture(23.0)
+}

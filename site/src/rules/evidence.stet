@@ -25,10 +25,12 @@ const blink = 0.02
 // Whether a fault in this knob of this set would always show. There has to be a witness at every
 // moment, and at least two at once for most of the film.
 pub fn has_evidence(sets: [Television], channel: Channel, suspect: Int, knob: Knob) -> Bool {
+  spec times = promised_moments()
   claim result
-    == ((every time in moments { witnesses(sets, channel, suspect, knob, time).size >= 1 })
-      and moments.count(time => witnesses(sets, channel, suspect, knob, time).size < 2) <= 32)
+    == ((every time in times { witnesses(sets, channel, suspect, knob, time).size >= 1 })
+      and times.count(time => witnesses(sets, channel, suspect, knob, time).size < 2) <= 32)
 
+  prove identical(moments[..], times)
   var thin_moments = 0
   for i, seconds in moments {
     invariant thin_moments
@@ -40,6 +42,24 @@ pub fn has_evidence(sets: [Television], channel: Channel, suspect: Int, knob: Kn
   }
 
   true
+}
+
+// The README's 97 moments, spread evenly over 24 seconds. This shares nothing with `moments`, so a
+// slip there can't change what's claimed.
+pub spec fn promised_moments() -> [F64] { range_list(0, 97).map(i => 24.0 * F64(i) / 97.0) }
+
+claim loop_seconds == 24.0
+
+// The film starts on a moment, so this holds each time that it comes round.
+pub proof fn a_moment_is_never_far_behind(now: F64) {
+  require 0.0 <= now <= 24.0
+  claim any time in promised_moments() { now - 0.25 < time <= now }
+
+  spec times = promised_moments()
+  spec latest = times.find_last_where(time => time <= now) else 0
+  prove times[latest] <= now
+  prove latest == 96 or now < times[latest + 1]
+  prove now - 0.25 < times[latest]
 }
 
 // The neighbors that a telling outline joins to the suspect, at one moment of the film.

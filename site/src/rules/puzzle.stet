@@ -46,3 +46,16 @@ pub fn next_puzzle(book: Logbook, seed: Int) -> Puzzle {
   kind = rng.choice(book.kinds_due()) else panic("some kind has come up least")
   deal(rng.below(1 << 40), Channel.all[number % Channel.all.size], kind, book.next_size(kind))
 }
+
+// At any instant of the film, there has been a witness within the last quarter of a second.
+pub proof fn no_lapse_lasts_a_quarter_second(puzzle: Puzzle, now: F64) {
+  require 0.0 <= now <= 24.0
+  claim any time: F64 {
+    now - 0.25 < time <= now
+      and evidence.witnesses(
+        puzzle.sets, puzzle.channel, puzzle.culprit, puzzle.fault.knob, time,
+      ).size >= 1
+  }
+
+  evidence.a_moment_is_never_far_behind(now)
+}

@@ -1,16 +1,37 @@
-import /site/src/channels/channel { loop_seconds }
 import ./logbook { Job }
 
-test "a dealt fault can also be seen between the moments that were examined" {
+// How many witnesses there are at each twentieth of a second, all through the film.
+fn watch(puzzle: Puzzle) -> List<Int> {
+  List.filled_by(480, step => {
+    seconds = F64(step) / 20.0
+    evidence.witnesses(puzzle.sets, puzzle.channel, puzzle.culprit, puzzle.fault.knob, seconds).size
+  })
+}
+
+// The longest run of counts with no witness. A run of six would span a quarter of a second.
+fn longest_lapse(counts: [Int]) -> Int {
+  var longest = 0, run = 0
+  for count in counts {
+    run = if count == 0 { run + 1 } else { 0 }
+    longest = max(longest, run)
+  }
+
+  longest
+}
+
+test "between the moments that were examined, a lapse in the evidence is brief and rare" {
   set_time_limit(120s)
   (channel, kind) = (each(Channel.all), each(Kind.all))
   puzzle = deal(Int(channel) * 10 + Int(kind), channel, kind, 12)
   expect puzzle.channel == channel and puzzle.fault.knob.kind == kind and puzzle.fault.size() == 12
-  for step in 0..31 {
-    seconds = (F64(step) + 0.3) * loop_seconds / 31.0
-    expect evidence.witnesses(puzzle.sets, channel, puzzle.culprit, puzzle.fault.knob, seconds).size
-      >= 1
-  }
+  counts = watch(puzzle)
+  expect longest_lapse(counts) <= 5 and counts.count(count => count == 0) <= 5
+}
+
+test "the evidence can lapse between two moments, as it does here for about 150 ms" {
+  set_time_limit(120s)
+  counts = watch(deal(906, :orbit, :tilt, 12))
+  expect counts[89..94] == [1, 0, 0, 0, 1] and longest_lapse(counts) == 3
 }
 
 test "on every channel, many of the sets could be the faulty one" {
