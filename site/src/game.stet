@@ -29,7 +29,8 @@ pub var shows_original = false
 pub live shown = if @shows_original { @round.as_found() } else { @round }
 
 pub var is_paused = prefers_stillness()
-pub var film_seconds = 0.0
+var seconds_played = 0.0
+pub live film_seconds = @round.puzzle.opening + @seconds_played
 
 // This goes from 0 to 1 as the frames melt.
 pub var melted = 0.0
@@ -44,7 +45,7 @@ task keep_time {
     // A hidden tab gets no frames, so a long gap counts as a short one.
     seconds = min(now - last_frame, 250.0) / 1000.0
     last_frame = now
-    if not @is_paused { @film_seconds += seconds }
+    if not @is_paused { @seconds_played += seconds }
     if @round.phase == :revealed { @melted = min(@melted + seconds / melt_seconds, 1.0) }
   }
 }
@@ -79,7 +80,7 @@ pub fn close_shop() { @is_closed = true }
 
 pub fn next_job() {
   @round = Round(next_puzzle(@book, seed()))
-  (@film_seconds, @melted) = (0.0, 0.0)
+  (@seconds_played, @melted) = (0.0, 0.0)
   (@shows_original, @is_closed) = (false, false)
 }
 

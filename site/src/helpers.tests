@@ -3,12 +3,12 @@ import ./rules/logbook { Logbook }
 import ./rules/puzzle { Puzzle }
 
 // Given the seed, a test can deal the same puzzle as the page, and so know the answer.
-pub const seed = 9
+pub const usual_seed = 9
 
-pub fn first_puzzle() -> Puzzle { puzzle.next_puzzle(Logbook {}, seed) }
+pub fn first_puzzle() -> Puzzle { puzzle.next_puzzle(Logbook {}, usual_seed) }
 
 // For someone who prefers stillness, the film waits on its first picture.
-pub fn open_shop(is_still: Bool = true) -> BrowserTab {
+pub fn open_shop(is_still: Bool = true, seed: Int = usual_seed) -> BrowserTab {
   tab = open_blank_tab()
   tab.set_frame_rate(5)
   tab.set_reduced_motion(is_still)

@@ -3,6 +3,8 @@ import test_tabs { BrowserTab, css, wait }
 import ./helpers { first_puzzle, heading, open_shop, repair, set_label }
 import ./rules/fault { Knob }
 import ./rules/geometry { Point }
+import ./rules/logbook { Logbook }
+import ./rules/puzzle { next_puzzle }
 import ./rules/shape { Shape, color_at, red_green_blue }
 
 with test_tabs
@@ -43,7 +45,7 @@ fn shows(
 test "exactly one screen differs from the film, and it's under the button that wins" {
   set_time_limit(120s)
   (tab, puzzle) = (open_shop(), first_puzzle())
-  picture = puzzle.channel.picture(0.0)
+  picture = puzzle.channel.picture(puzzle.opening)
   frame = tab.bounding_box(canvas)
   for i, set in puzzle.sets {
     // The glare and the shadow on the glass don't reach this far in.
@@ -75,7 +77,7 @@ test "exactly one screen differs from the film, and it's under the button that w
 test "a full repair leaves no seam, and the fault can be looked at again" {
   set_time_limit(120s)
   (tab, puzzle) = (open_shop(), first_puzzle())
-  (cabinet, picture) = (puzzle.sets[puzzle.culprit].cabinet, puzzle.channel.picture(0.0))
+  (cabinet, picture) = (puzzle.sets[puzzle.culprit].cabinet, puzzle.channel.picture(puzzle.opening))
   tab.click(set_label(puzzle))
   repair(tab, puzzle)
   tab.click("Melt the frames")
@@ -111,8 +113,8 @@ test "two stray clicks of any knob leave just the seam that the page says" {
     "500 ms late",
   ]
   expect tab.texts(css(".reading[aria-pressed=true] span")) == [words[Int(knob)]]
-  expect not shows(tab, set.cabinet, puzzle.channel.picture(0.0), point => point)
-  picture = puzzle.channel.picture(if knob == :timing { -0.5 } else { 0.0 })
+  expect not shows(tab, set.cabinet, puzzle.channel.picture(puzzle.opening), point => point)
+  picture = puzzle.channel.picture(puzzle.opening - (if knob == :timing { 0.5 } else { 0.0 }))
   expect shows(tab, set.cabinet, picture, point => match knob {
     :horizontal => point + Point(20, 0)
     :vertical => point - Point(0, 20)
@@ -120,6 +122,19 @@ test "two stray clicks of any knob leave just the seam that the page says" {
     :tilt => center + (point - center).turned(8.0.to_radians())
     :timing => point
   })
+}
+
+test "the still is the picture that has two witnesses, where that isn't the one at 0 s" {
+  set_time_limit(120s)
+  (tab, puzzle) = (open_shop(seed: 120), next_puzzle(Logbook {}, 120))
+  expect puzzle.opening > 0.9
+  tab.click(set_label(puzzle))
+  repair(tab, puzzle)
+  tab.click("Melt the frames")
+  wait(500ms)
+  cabinet = puzzle.sets[puzzle.culprit].cabinet
+  expect shows(tab, cabinet, puzzle.channel.picture(puzzle.opening), point => point)
+  expect not shows(tab, cabinet, puzzle.channel.picture(0.0), point => point)
 }
 
 fn some_pixels(tab: BrowserTab) -> List<(Int, Int, Int)> {

@@ -22,7 +22,7 @@ const screen_edge = 9.0
 const pace = 6.0
 const blink = 0.02
 
-// Whether a fault in this knob of this set would always show. There has to be a witness at every
+// Whether a fault in this knob of this set would show. There has to be a witness at every
 // moment, and at least two at once for most of the film.
 pub fn has_evidence(sets: [Television], channel: Channel, suspect: Int, knob: Knob) -> Bool {
   spec times = promised_moments()
@@ -42,6 +42,16 @@ pub fn has_evidence(sets: [Television], channel: Channel, suspect: Int, knob: Kn
   }
 
   true
+}
+
+// The first moment that has two witnesses. A lone one shows that two sets disagree, but not which
+// of them is wrong.
+pub fn first_clear_moment(sets: [Television], channel: Channel, suspect: Int, knob: Knob) -> F64? {
+  claim if has_evidence(sets, channel, suspect, knob) { result is not none }
+  claim if result is some(time) { witnesses(sets, channel, suspect, knob, time).size >= 2 }
+
+  prove identical(moments[..], promised_moments())
+  moments.first_where(time => witnesses(sets, channel, suspect, knob, time).size >= 2)
 }
 
 // The README's 97 moments, spread evenly over 24 seconds. This shares nothing with `moments`, so a

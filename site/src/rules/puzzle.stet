@@ -1,7 +1,7 @@
 // A heap, a film and the one fault that's hidden in them.
 import random
 import /site/src/channels/channel { Channel }
-import ./evidence { has_evidence }
+import ./evidence { first_clear_moment, has_evidence, witnesses }
 import ./fault { Fault, Grains, Kind, random_fault, sizes }
 import ./heap { Television }
 import ./logbook { Logbook }
@@ -12,9 +12,12 @@ pub type Puzzle {
   pub readonly channel: Channel,
   pub readonly culprit: Int,
   pub readonly fault: Fault,
+  // Where the film starts, in seconds. Someone who prefers stillness may see no other picture.
+  pub readonly opening: F64,
 }
   claim 0 <= @culprit < @sets.size
   claim has_evidence(@sets, @channel, @culprit, @fault.knob)
+  claim witnesses(@sets, @channel, @culprit, @fault.knob, @opening).size >= 2
 
 // Tries the sets in a random order. If none of them has evidence, the heap is stacked again.
 pub fn deal(seed: Int, channel: Channel, kind: Kind, size: Grains) -> Puzzle {
@@ -29,7 +32,9 @@ pub fn deal(seed: Int, channel: Channel, kind: Kind, size: Grains) -> Puzzle {
     rng.shuffle(edit suspects)
     for culprit in suspects {
       if has_evidence(sets, channel, culprit, fault.knob) {
-        return Puzzle { sets, channel, culprit, fault }
+        opening = first_clear_moment(sets, channel, culprit, fault.knob)
+          else panic("most moments have two witnesses")
+        return Puzzle { sets, channel, culprit, fault, opening }
       }
     }
   }
@@ -52,9 +57,7 @@ pub proof fn no_lapse_lasts_a_quarter_second(puzzle: Puzzle, now: F64) {
   require 0.0 <= now <= 24.0
   claim any time: F64 {
     now - 0.25 < time <= now
-      and evidence.witnesses(
-        puzzle.sets, puzzle.channel, puzzle.culprit, puzzle.fault.knob, time,
-      ).size >= 1
+      and witnesses(puzzle.sets, puzzle.channel, puzzle.culprit, puzzle.fault.knob, time).size >= 1
   }
 
   evidence.a_moment_is_never_far_behind(now)

@@ -4,7 +4,7 @@ import ./logbook { Job }
 fn watch(puzzle: Puzzle) -> List<Int> {
   List.filled_by(480, step => {
     seconds = F64(step) / 20.0
-    evidence.witnesses(puzzle.sets, puzzle.channel, puzzle.culprit, puzzle.fault.knob, seconds).size
+    witnesses(puzzle.sets, puzzle.channel, puzzle.culprit, puzzle.fault.knob, seconds).size
   })
 }
 
@@ -32,6 +32,12 @@ test "the evidence can lapse between two moments, as it does here for about 150 
   set_time_limit(120s)
   counts = watch(deal(906, :orbit, :tilt, 12))
   expect counts[89..94] == [1, 0, 0, 0, 1] and longest_lapse(counts) == 3
+}
+
+test "a film that has a lone witness at 0 s opens later, on a picture that has two" {
+  puzzle = deal(3, :sea, :timing, 12)
+  expect witnesses(puzzle.sets, :sea, puzzle.culprit, :timing, 0.0).size == 1
+  expect witnesses(puzzle.sets, :sea, puzzle.culprit, :timing, puzzle.opening).size >= 2
 }
 
 test "on every channel, many of the sets could be the faulty one" {
