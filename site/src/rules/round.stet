@@ -1,5 +1,5 @@
 // One round: the player picks out the faulty set, turns its knobs, and melts the frames.
-import ./fault { Dial, Knob, knob_travel, most_clicks }
+import ./fault { Dial, Knob, knob_travel }
 import ./logbook { Job }
 import ./puzzle { Puzzle }
 
@@ -22,17 +22,29 @@ pub type Round {
     every knob: Knob { @dials[Int(knob)] == 0 }
   }
   claim if @finding == some(:first_pick) { @cleared.is_empty() }
+  // The faulty set never gets a sticker, and the search never outlasts the third wrong pick.
+  claim not @cleared.has(@puzzle.culprit)
+  claim if @phase == :searching { @cleared.size < 3 }
 
 pub fn Round.new(take puzzle: Puzzle) -> Round {
-  claim result.phase == :searching
+  claim result.phase == :searching and result.cleared.is_empty()
+  claim identical(result.puzzle, old puzzle)
 
   Round { puzzle }
 }
 
 pub fn Round.dial(self, knob: Knob) -> Dial { @dials[Int(knob)] }
 
+spec fn Round.has_centered_knobs(self) -> Bool {
+  every knob: Knob { @dial(knob) == 0 }
+}
+
 // The grains by which a set's picture is out now, in one respect.
 pub fn Round.error(self, set: Int, knob: Knob) -> Int {
+  spec fault = @puzzle.fault
+  spec clicks_out = @dial(knob) + (if knob == fault.knob { fault.clicks } else { 0 })
+  claim result == (if set == @puzzle.culprit { clicks_out * fault.step } else { 0 })
+
   if set == @puzzle.culprit { @puzzle.fault.error(knob, @dial(knob)) } else { 0 }
 }
 
@@ -50,9 +62,20 @@ pub fn Round.is_seamless(self) -> Bool {
 
 pub fn Round.pick(edit self, set: Int) {
   claim identical(@puzzle, old @puzzle)
-  claim if old @phase != :searching { identical(self, old self) }
+  claim if old @phase != :searching or (old @cleared).has(set) { identical(self, old self) }
   claim if old @phase == :searching {
     (@finding == some(:first_pick)) == (set == @puzzle.culprit and (old @cleared).is_empty())
+  }
+
+  claim if old @phase == :searching {
+    @has_centered_knobs()
+      and @phase
+        == (if set == @puzzle.culprit or @cleared.size == 3 { :tuning } else { :searching })
+  }
+
+  // A wrong pick is remembered, or the next could pass for the first.
+  claim if old @phase == :searching and not (old @cleared).has(set) {
+    @cleared == (if set == @puzzle.culprit { old @cleared } else { old @cleared + [set] })
   }
 
   if @phase != :searching or @cleared.has(set) { return }
@@ -61,11 +84,17 @@ pub fn Round.pick(edit self, set: Int) {
     @phase = :tuning
   } else {
     @cleared.push(set)
-    if @cleared.size >= most_picks { @give_up() }
+    if @cleared.size >= most_picks { (@finding, @phase) = (:pointed_out, :tuning) }
   }
 }
 
 pub fn Round.give_up(edit self) {
+  claim identical(@puzzle, old @puzzle) and @cleared == old @cleared
+  claim if old @phase != :searching { identical(self, old self) }
+  claim if old @phase == :searching {
+    @phase == :tuning and @finding == some(:pointed_out) and @has_centered_knobs()
+  }
+
   if @phase != :searching { return }
   @finding = :pointed_out
   @phase = :tuning
@@ -73,8 +102,9 @@ pub fn Round.give_up(edit self) {
 
 // Turns one of the faulty set's knobs clockwise, as far as its stop allows.
 pub fn Round.turn(edit self, knob: Knob, clicks: Int) {
-  claim identical(@puzzle, old @puzzle) and @phase == old @phase
+  claim identical(self, Round { ..old self, dials: @dials })
   claim if @phase != :tuning { identical(self, old self) }
+  claim if @phase == :tuning { @dial(knob) == max(-8, min(old @dial(knob) + clicks, 8)) }
   claim every other: Knob { other == knob or @dial(other) == old @dial(other) }
 
   if @phase != :tuning { return }
@@ -82,15 +112,27 @@ pub fn Round.turn(edit self, knob: Knob, clicks: Int) {
 }
 
 pub fn Round.center_knobs(edit self) {
+  claim identical(self, Round { ..old self, dials: @dials })
+  claim if @phase == :tuning { @has_centered_knobs() } else { identical(self, old self) }
+
   if @phase == :tuning { @dials = [0; 5] }
 }
 
 // The same round, with the knobs as the player found them.
-pub fn Round.as_found(self) -> Round { Round { ..self, dials: [0; 5] } }
+pub fn Round.as_found(self) -> Round {
+  claim identical(result, Round { ..self, dials: result.dials }) and result.has_centered_knobs()
+
+  Round { ..self, dials: [0; 5] }
+}
 
 // Ends the round, and returns its line for the logbook. A round can only be ended once.
 pub fn Round.melt(edit self) -> Job? {
   claim (result is none) == (old @phase != :tuning) and @phase != :tuning
+  claim identical(self, Round {
+    ..old self,
+    phase: if result is none { old @phase } else { :revealed },
+  })
+
   claim if result is some(job) {
     job.kind == @puzzle.fault.knob.kind
       and job.size == @puzzle.fault.size()
@@ -117,11 +159,41 @@ pub proof fn exactly_one_set_is_faulty(round: Round) {
 
 // From where the knobs start, a few whole clicks of one knob leave no seam.
 pub proof fn whole_clicks_cure_it(start: Round) {
-  require start.phase == :tuning and (every knob: Knob { start.dial(knob) == 0 })
+  require start.phase == :tuning and start.has_centered_knobs()
 
   spec fault = start.puzzle.fault
-  claim 1 <= fault.clicks.abs() <= most_clicks
+  claim 1 <= fault.clicks.abs() <= 5
   claim after_turning(start, fault.knob, -fault.clicks).is_seamless()
+}
+
+// Both ways of ending the search hand over a round that those clicks cure.
+pub proof fn every_search_ends_in_a_cure(round: Round, set: Int) {
+  require round.phase == :searching
+
+  spec fault = round.puzzle.fault
+  spec picked = after_picking(round, set)
+  claim if picked.phase != :searching {
+    after_turning(picked, fault.knob, -fault.clicks).is_seamless()
+  }
+
+  claim after_turning(after_giving_up(round), fault.knob, -fault.clicks).is_seamless()
+}
+
+// A seam can't be hidden by turning some other knob, or by stopping a click short.
+pub proof fn only_the_cure_is_seamless(round: Round) {
+  spec fault = round.puzzle.fault
+  claim round.is_seamless() == (every knob: Knob {
+    round.dial(knob) == (if knob == fault.knob { -fault.clicks } else { 0 })
+  })
+}
+
+// The size on the scorecard is how far out the picture really was, while the player searched.
+pub proof fn the_size_is_what_was_shown(round: Round, knob: Knob) {
+  require round.phase == :searching
+
+  spec fault = round.puzzle.fault
+  claim round.error(round.puzzle.culprit, knob).abs()
+    == (if knob == fault.knob { fault.size() } else { 0 })
 }
 
 // However badly a knob has been turned, whole clicks put it right before it meets its stop.
@@ -135,5 +207,17 @@ pub proof fn no_knob_is_beyond_repair(round: Round, knob: Knob) {
 spec fn after_turning(round: Round, knob: Knob, clicks: Int) -> Round {
   var after = copy round
   after.turn(knob, clicks)
+  after
+}
+
+spec fn after_picking(round: Round, set: Int) -> Round {
+  var after = copy round
+  after.pick(set)
+  after
+}
+
+spec fn after_giving_up(round: Round) -> Round {
+  var after = copy round
+  after.give_up()
   after
 }
