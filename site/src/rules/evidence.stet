@@ -80,14 +80,28 @@ pub fn witnesses(
   knob: Knob,
   seconds: F64,
 ) -> Set<Int> {
+  claim are_all_neighbors(sets, suspect, result)
+
   glimpse = Glimpse { now: channel.picture(seconds), soon: channel.picture(seconds + blink) }
   glimpse.witnesses(sets, suspect, knob)
+}
+
+// The suspect is never its own witness, and nor is a set that stands apart from it.
+spec fn are_all_neighbors(sets: [Television], suspect: Int, others: Set<Int>) -> Bool {
+  every other in others {
+    0 <= suspect < sets.size
+      and 0 <= other < sets.size
+      and other != suspect
+      and are_neighbors(sets[suspect], sets[other])
+  }
 }
 
 // A picture, and the same one a blink later.
 type Glimpse { now: List<Shape>, soon: List<Shape> }
 
 fn Glimpse.witnesses(self, sets: [Television], suspect: Int, knob: Knob) -> Set<Int> {
+  claim are_all_neighbors(sets, suspect, result)
+
   screens = sets.map(set => set.screen().inset(screen_edge))
   nearby = screens[suspect].inset(-longest_hidden)
   var found = Set<Int>()
@@ -118,6 +132,8 @@ fn crossings(
   screens: [Rect],
   nearby: Rect,
 ) -> List<(Sighting, Sighting)> {
+  claim every pair in result { pair.0.screen != pair.1.screen }
+
   var found = List<(Sighting, Sighting)>(), latest: Sighting? = none, hidden = 0.0
   for corner, from in outline {
     next = (corner + 1) % outline.size

@@ -58,3 +58,77 @@ test "a set that stands apart is no witness" {
   apart = [set_at(0), set_at(200), set_at(440)]
   expect rising_horizon().witnesses(apart, 1, :vertical) == Set.of([0])
 }
+
+// A horizon across the whole row, which rises by `speed` pixels a second.
+fn horizon(top: F64 = 100.0, speed: F64 = 50.0, color: Int = 0xffffff) -> Glimpse {
+  Glimpse { now: [slab(color, -50, 650, top)], soon: [slab(color, -50, 650, top - speed * blink)] }
+}
+
+test "an outline has to move 4 px a second, either way, with 18 levels between its sides" {
+  expect horizon(speed: 4.1).witnesses(row, 1, :vertical).size == 2
+  expect horizon(speed: -4.1).witnesses(row, 1, :vertical).size == 2
+  expect horizon(speed: 3.9).witnesses(row, 1, :vertical).is_empty()
+  expect horizon(color: 0x121212).witnesses(row, 1, :vertical).size == 2
+  expect horizon(color: 0x111111).witnesses(row, 1, :vertical).is_empty()
+}
+
+// These screens begin 20 px down.
+test "an outline that's behind the frames, or in the shadow at a screen's edge, is no evidence" {
+  expect horizon(top: 10).witnesses(row, 1, :vertical).is_empty()
+  expect horizon(top: 28).witnesses(row, 1, :vertical).is_empty()
+  expect horizon(top: 30).witnesses(row, 1, :vertical).size == 2
+}
+
+// An outline that runs from the middle screen to the right one, and dips out of sight by `dip`
+// pixels on the way. It's hidden for 58 px more than twice that.
+fn detour(dip: F64) -> Glimpse {
+  corners = [(300.0, 0.0), (390.0, 0.0), (390.0, dip), (410.0, dip), (410.0, 0.0), (500.0, 0.0)]
+  outline = corners.map(((x, y)) => Point(x, 100.0 + y)) + [Point(500, 900), Point(300, 900)]
+  Glimpse {
+    now: [Shape { color: 0xffffff, outline }],
+    soon: [Shape { color: 0xffffff, outline: outline.map(point => point - Point(0, 1)) }],
+  }
+}
+
+test "an outline that's out of sight for more than 170 px can't be followed" {
+  expect detour(50).witnesses(row, 1, :vertical) == Set.of([2])
+  expect detour(60).witnesses(row, 1, :vertical).is_empty()
+}
+
+test "an outline has to be moving on both screens" {
+  // This horizon swings about the point where it meets the right screen.
+  outline = [Point(-50, 100), Point(432, 100), Point(650, 100), Point(650, 300), Point(-50, 300)]
+  soon = [Point(-50, 99.5)] + outline[1..]
+  glimpse = Glimpse {
+    now: [Shape { color: 0xffffff, outline }],
+    soon: [Shape { color: 0xffffff, outline: soon }],
+  }
+
+  expect glimpse.witnesses(row, 0, :vertical) == Set.of([1])
+  expect glimpse.witnesses(row, 1, :vertical) == Set.of([0])
+}
+
+// A zoom moves a horizon by 0.6% of its distance from the screen's center, which is 90.5 px down.
+test "a zoom shows only in an outline that passes well clear of the screen's center" {
+  expect horizon(top: 106).witnesses(row, 1, :zoom).is_empty()
+  expect horizon(top: 108).witnesses(row, 1, :zoom).size == 2
+  expect horizon(top: 73).witnesses(row, 1, :zoom).size == 2
+}
+
+test "an upright edge joins a set to those above and below, and shows only a sideways shift" {
+  column = List.filled_by(3, i => {
+    Television {
+      cabinet: Rect { left: 0, top: F64(i) * 200.0, width: 200, height: 200 },
+      model: :monitor,
+    }
+  })
+
+  outline = [Point(100, -50), Point(100, 650), Point(300, 650), Point(300, -50)]
+  glimpse = Glimpse {
+    now: [Shape { color: 0xffffff, outline }],
+    soon: [Shape { color: 0xffffff, outline: outline.map(point => point + Point(1, 0)) }],
+  }
+
+  expect glimpse.witnesses(column, 1, :horizontal) == Set.of([0, 2])
+  expect glimpse.witnesses(column, 1, :vertical).is_empty()
+}
