@@ -7,6 +7,10 @@ import ./scorecard { Certificate, Scorecard }
 import ./shop_window { ShopWindow }
 import ./sound
 
+// No handler wipes the scorecard without asking, or saves anything in some other way.
+claim before game.start_over() { dialog.confirm returned true }
+claim never uses Storage.set except [game.melt, game.start_over, sound.toggle]
+
 view Page() {
   <main class="dark">
     <header>

@@ -1,6 +1,7 @@
 import json
 import test_tabs { BrowserTab, css }
-import ./helpers { first_puzzle, heading, open_shop, repair, set_label }
+import ./helpers { first_puzzle, heading, open_shop, repair, set_label, usual_seed }
+import ./rules/puzzle { next_puzzle }
 
 with test_tabs
 
@@ -46,6 +47,53 @@ test "a second pick doesn't count as noticing, and the next job starts afresh" {
   expect tab.count(css(".lit")) == 0 and tab.count(css(".turned")) == 0
   tab.click("Melt the frames")
   expect tab.texts(css(".reading[aria-pressed=true] small")) == ["Your repair"]
+}
+
+test "each kind shows its smallest noticed fault, which needn't be its first or its latest" {
+  var jobs = List<Job>()
+  for (kind, least) in [(Kind.position, 3), (:scale, 4), (:tilt, 6), (:timing, 8)] {
+    for (size, was_noticed) in [(30, true), (least, true), (2, false), (12, true)] {
+      jobs.push(Job { kind, size, was_noticed, was_seamless: size != least })
+    }
+  }
+
+  tab = open_shop()
+  tab.store(:local, "logbook", json.encode(Logbook { jobs }))
+  expect smallest(tab) == "3 px, 2.4%, 2.4°, 200 ms"
+  expect tab.texts(css(".rank")) == ["Master of the vertical hold"]
+}
+
+test "each job is saved once, as it went, and the next is dealt from the logbook so far" {
+  set_time_limit(120s)
+  tab = open_shop()
+  var book = Logbook {}
+  for number in 0..5 {
+    puzzle = next_puzzle(book, usual_seed)
+    (was_noticed, was_seamless) = (number != 2, number == 1 or number == 2)
+    if not was_noticed { tab.click(set_label(puzzle, after: 1)) }
+    tab.click(set_label(puzzle))
+    repair(tab, puzzle, short: if was_seamless { 0 } else { 1 })
+    tab.click("Melt the frames")
+    (kind, size) = (puzzle.fault.knob.kind, puzzle.fault.size())
+    book.jobs.push(Job { kind, size, was_noticed, was_seamless })
+    expect tab.stored(:local, "logbook") == some(json.encode(book))
+    tab.click("Next job")
+  }
+
+  // The fifth job is of a kind that has come up before, so it's no longer at the first size.
+  expect book.jobs[4].size != 30
+}
+
+test "a logbook that can't be read starts a blank scorecard, and isn't thrown away" {
+  text = each("\{", `{"jobs":[{"kind":"tilt","size":0,"was_noticed":true,"was_seamless":true}]}`)
+  tab = open_shop()
+  tab.store(:local, "logbook", text)
+  tab.reload()
+  expect smallest(tab) == blank
+  tab.click(set_label(first_puzzle()))
+  tab.click("Melt the frames")
+  expect smallest(tab) == "30 px, none yet, none yet, none yet"
+  expect tab.stored(:local, "logbook.unread") == some(text)
 }
 
 test "the twelfth job ends a day, whose certificate counts only that day's jobs" {

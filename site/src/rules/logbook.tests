@@ -80,3 +80,8 @@ test "a day has three jobs of each kind, and a perfect first day makes an engine
   expect Kind.all.all(kind => book.of_kind(kind).size == 3)
   expect book.points() == 24 and rank(24) == "Service engineer"
 }
+
+test "noticing the smallest fault of every kind earns the top rank" {
+  book = Logbook { jobs: Kind.all.map(kind => job(kind, 2, true)) }
+  expect book.points() == 40 and rank(40) == "Human test card"
+}
