@@ -1,19 +1,27 @@
 // These read pixels back from the canvas, and compare them with the film's own shapes.
 import test_tabs { BrowserTab, css, wait }
+import ./channels/channel { Channel }
 import ./helpers { first_puzzle, heading, open_shop, repair, set_label }
-import ./rules/fault { Knob }
-import ./rules/geometry { Point }
-import ./rules/logbook { Logbook }
-import ./rules/puzzle { next_puzzle }
-import ./rules/shape { Shape, color_at, red_green_blue }
+import ./rules/fault { Kind, Knob }
+import ./rules/geometry { Point, polar }
+import ./rules/logbook { Job, Logbook }
+import ./rules/puzzle { Puzzle, next_puzzle }
+import ./rules/shape { Color, Shape, color_at, red_green_blue }
 
 with test_tabs
 
 const canvas = css("canvas")
 
+fn canvas_scale(tab: BrowserTab) -> F64 { tab.bounding_box(canvas).width / window_width }
+
 fn pixel(tab: BrowserTab, point: Point, scale: F64) -> (Int, Int, Int) {
   color = tab.color_at(canvas, point.x * scale, point.y * scale)
   (color.r, color.g, color.b)
+}
+
+fn difference(seen: (Int, Int, Int), wanted: Color) -> Int {
+  (red, green, blue) = red_green_blue(wanted)
+  (seen.0 - red).abs() + (seen.1 - green).abs() + (seen.2 - blue).abs()
 }
 
 // Whether a grid of points in a box all have the colors of the places in the picture that `source`
@@ -25,7 +33,7 @@ fn shows(
   source: fn(Point) -> Point,
   side: Int = 7,
 ) -> Bool {
-  scale = tab.bounding_box(canvas).width / window_width
+  scale = canvas_scale(tab)
   var compared = 0
   for i in 0..side * side {
     (across, down) = ((F64(i % side) + 0.5) / F64(side), (F64(i / side) + 0.5) / F64(side))
@@ -33,8 +41,7 @@ fn shows(
     wanted = color_at(picture, source(point))
     nearby = [Point(3, 3), Point(-3, 3), Point(3, -3), Point(-3, -3)]
     if nearby.any(step => color_at(picture, source(point) + step) != wanted) { continue }
-    (seen, (red, green, blue)) = (pixel(tab, point, scale), red_green_blue(wanted))
-    if (seen.0 - red).abs() + (seen.1 - green).abs() + (seen.2 - blue).abs() > 9 { return false }
+    if difference(pixel(tab, point, scale), wanted) > 9 { return false }
     compared += 1
   }
 
@@ -138,7 +145,7 @@ test "the still is the picture that has two witnesses, where that isn't the one 
 }
 
 fn some_pixels(tab: BrowserTab) -> List<(Int, Int, Int)> {
-  scale = tab.bounding_box(canvas).width / window_width
+  scale = canvas_scale(tab)
   List.filled_by(12, i => pixel(tab, Point(200.0 + 60.0 * F64(i), 380), scale))
 }
 
@@ -160,4 +167,126 @@ test "the film moves until it's paused, and the frames melt even then" {
   melting = some_pixels(tab)
   wait(1500ms)
   expect melting != paused and some_pixels(tab) != melting
+}
+
+// A place on a screen whose color says whether that set has the fault.
+data Telltale { at: Point, sound: Color, faulty: Color }
+
+// Up to eight of a set's telltales. What the fault does is worked out backward, from the units that
+// the page shows, and not by the code that paints it.
+fn telltales(puzzle: Puzzle, set: Int, seconds: F64) -> List<Telltale> {
+  (fault, screen) = (puzzle.fault, puzzle.sets[set].screen())
+  (grains, center) = (F64(fault.clicks * fault.step), screen.center())
+  sound_film = puzzle.channel.picture(seconds)
+  faulty_film =
+    puzzle.channel.picture(seconds + (if fault.knob == :timing { grains * 0.025 } else { 0.0 }))
+  var found = List<Telltale>()
+  for at in clear_glass(screen) {
+    source = match fault.knob {
+      :horizontal => at - Point(grains, 0)
+      :vertical => at + Point(0, grains)
+      :zoom => center + (at - center) / (1.0 + grains * 0.006)
+      :tilt => center + (at - center).turned((grains * -0.4).to_radians())
+      :timing => at
+    }
+
+    (sound, faulty) = (color_at(sound_film, at), color_at(faulty_film, source))
+    is_telling = difference(red_green_blue(sound), faulty) > 30
+      and is_plain(sound_film, at)
+      and is_plain(faulty_film, source)
+    if is_telling { found.push(Telltale { at, sound, faulty }) }
+  }
+
+  found.chunks(max(found.size.ceil_div(8), 1)).map(chunk => chunk[0])
+}
+
+// Points all over a screen, but for the shadow at its edge and the glare in its corner.
+fn clear_glass(screen: Rect) -> List<Point> {
+  glass = screen.inset(14)
+  List
+    .filled_by(400, i => Point(glass.width * F64(i % 20), glass.height * F64(i / 20)) / 19.0)
+    .filter(offset => offset.x * 36.0 + offset.y * 52.0 > 2800.0)
+    .map(offset => Point(glass.left, glass.top) + offset)
+}
+
+// Whether there's no outline close enough to mix the colors.
+fn is_plain(picture: [Shape], at: Point) -> Bool {
+  color = color_at(picture, at)
+  List
+    .filled_by(8, i => polar(2.5, F64(i * 45).to_radians()))
+    .all(step => color_at(picture, at + step) == color)
+}
+
+// Whether all of these telltales are painted as they'd be on a faulty set, or on a sound one.
+fn are_painted(tab: BrowserTab, places: [Telltale], is_faulty: Bool) -> Bool {
+  scale = canvas_scale(tab)
+  places.all(place => {
+    difference(pixel(tab, place.at, scale), if is_faulty { place.faulty } else { place.sound }) <= 9
+  })
+}
+
+fn expect_just_the_culprit_is_out(tab: BrowserTab, puzzle: Puzzle, seconds: F64) {
+  for i, set in puzzle.sets {
+    places = telltales(puzzle, i, seconds)
+    if i == puzzle.culprit {
+      expect places.size >= 3 and are_painted(tab, places, true)
+    } else if places.is_empty() {
+      // This fault wouldn't show on this screen, so any plain place will do.
+      picture = puzzle.channel.picture(seconds)
+      at = clear_glass(set.screen()).first_where(at => is_plain(picture, at)) else panic("too busy")
+      expect difference(pixel(tab, at, canvas_scale(tab)), color_at(picture, at)) <= 9
+    } else {
+      expect are_painted(tab, places[..1], false)
+    }
+  }
+}
+
+// A logbook and a seed from which the page deals this knob's fault on this channel.
+fn job_on(channel: Channel, knob: Knob) -> (Logbook, Int, Puzzle) {
+  others = Kind.all.filter(kind => kind != knob.kind)
+  book = Logbook {
+    jobs: List.filled_by(4 + Int(channel), i => {
+      Job { kind: others[i % 3], size: 30, was_noticed: true, was_seamless: true }
+    }),
+  }
+
+  var seed = Int(channel) * 100 + Int(knob) * 20
+  loop {
+    puzzle = next_puzzle(book, seed)
+    if puzzle.fault.knob == knob { return (book, seed, puzzle) }
+    seed += 1
+  }
+}
+
+test "on every channel, each knob's fault is painted on just its set, and its cure removes it" {
+  set_time_limit(120s)
+  (channel, knob) = (each(Channel.all), each(Knob.all))
+  (book, seed, puzzle) = job_on(channel, knob)
+  expect puzzle.channel == channel
+  tab = open_shop(seed: seed, book: book)
+  expect_just_the_culprit_is_out(tab, puzzle, puzzle.opening)
+
+  tab.click(set_label(puzzle))
+  repair(tab, puzzle)
+  wait(500ms)
+  expect are_painted(tab, telltales(puzzle, puzzle.culprit, puzzle.opening), false)
+}
+
+test "a late set stays late as the film plays, and the next job starts on its own first picture" {
+  set_time_limit(120s)
+  (book, seed, puzzle) = job_on(:orbit, :timing)
+  tab = open_shop(seed: seed, book: book)
+  tab.click("Play")
+  wait(3s)
+  tab.click("Pause")
+  wait(500ms)
+  expect_just_the_culprit_is_out(tab, puzzle, puzzle.opening + 3.0)
+
+  tab.click(set_label(puzzle))
+  tab.click("Melt the frames")
+  tab.click("Next job")
+  wait(500ms)
+  done = Job { kind: :timing, size: 30, was_noticed: true, was_seamless: false }
+  next = next_puzzle(Logbook { jobs: book.jobs + [done] }, seed)
+  expect_just_the_culprit_is_out(tab, next, next.opening)
 }
