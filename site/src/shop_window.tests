@@ -197,7 +197,12 @@ fn telltales(puzzle: Puzzle, set: Int, seconds: F64) -> List<Telltale> {
     if is_telling { found.push(Telltale { at, sound, faulty }) }
   }
 
-  found.chunks(max(found.size.ceil_div(8), 1)).map(chunk => chunk[0])
+  spread(found, 8)
+}
+
+// Reading a pixel is slow, so this keeps at most `most` items, evenly spaced.
+fn spread<T: Copy + Owned>(items: [T], most: Int) -> List<T> {
+  items.chunks(max(items.size.ceil_div(most), 1)).map(chunk => chunk[0])
 }
 
 // Points all over a screen, but for the shadow at its edge and the glare in its corner.
@@ -241,12 +246,14 @@ fn expect_just_the_culprit_is_out(tab: BrowserTab, puzzle: Puzzle, seconds: F64)
   }
 }
 
-// A logbook and a seed from which the page deals this knob's fault on this channel.
-fn job_on(channel: Channel, knob: Knob) -> (Logbook, Int, Puzzle) {
+// A logbook and a seed from which the page deals this knob's fault on this channel, to a player who
+// has noticed `wins` faults of its kind.
+fn job_on(channel: Channel, knob: Knob, wins: Size = 0) -> (Logbook, Int, Puzzle) {
   others = Kind.all.filter(kind => kind != knob.kind)
   book = Logbook {
-    jobs: List.filled_by(4 + Int(channel), i => {
-      Job { kind: others[i % 3], size: 30, was_noticed: true, was_seamless: true }
+    jobs: List.filled_by(4 * (wins + 1) + Int(channel), i => {
+      kind = if i < wins { knob.kind } else { others[i % 3] }
+      Job { kind, size: 30, was_noticed: true, was_seamless: true }
     }),
   }
 
@@ -289,4 +296,25 @@ test "a late set stays late as the film plays, and the next job starts on its ow
   done = Job { kind: :timing, size: 30, was_noticed: true, was_seamless: false }
   next = next_puzzle(Logbook { jobs: book.jobs + [done] }, seed)
   expect_just_the_culprit_is_out(tab, next, next.opening)
+}
+
+// Such a fault moves an outline by about a pixel, so this reads the mixed colors on the outlines
+// themselves, and only expects them to change.
+test "the smallest fault of each knob still reaches the screen" {
+  set_time_limit(120s)
+  (book, seed, puzzle) = job_on(:sea, each(Knob.all), wins: 4)
+  expect puzzle.fault.size() == 2
+  (picture, screen) = (puzzle.channel.picture(puzzle.opening), puzzle.sets[puzzle.culprit].screen())
+  corners = picture
+    .flat_map(shape => shape.outline)
+    .filter(at => screen.inset(14).contains(at) and not is_plain(picture, at))
+  places = spread(corners, 12)
+
+  tab = open_shop(seed: seed, book: book)
+  scale = canvas_scale(tab)
+  as_found = places.map(at => pixel(tab, at, scale))
+  tab.click(set_label(puzzle))
+  repair(tab, puzzle)
+  wait(500ms)
+  expect places.map(at => pixel(tab, at, scale)) != as_found
 }

@@ -14,3 +14,13 @@ test "an error above zero moves the picture right or up, enlarges it, or turns i
 }
 
 expect out_by_ten(:timing) == Distortion { lead: 0.25 }
+
+// The painter skips a set whose Distortion is the plain one. The worst error is a fault of 40
+// grains, with eight clicks of 10 on top.
+test "only an error of 0 leaves the picture alone, and no error shrinks it to nothing" {
+  knob = each(Knob.all)
+  for error in -120..=120 {
+    distortion = Distortion(other => if other == knob { F64(error) } else { 0.0 })
+    expect (distortion == Distortion {}) == (error == 0) and distortion.scale > 0.25
+  }
+}

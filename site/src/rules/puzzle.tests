@@ -1,3 +1,4 @@
+import ./fault { Knob }
 import ./logbook { Job }
 
 // How many witnesses there are at each twentieth of a second, all through the film.
@@ -64,4 +65,21 @@ test "a day's puzzles follow the logbook, for a player who notices all but the t
     expect book.of_kind(kind).map(job => job.size)
       == if kind == :tilt { [30, 40, 40] } else { [30, 16, 8] }
   }
+}
+
+// A deal stacks heaps until one has a set with evidence, so it would hang if none ever did.
+test "every knob's fault has somewhere to hide, on every channel and in each of three heaps" {
+  set_time_limit(120s)
+  (channel, knob) = (each(Channel.all), each(Knob.all))
+  for seed in 0..3 {
+    var rng = random.new(seed)
+    sets = heap.stack(edit rng)
+    expect List.filled_by(sets.size, i => i).any(set => has_evidence(sets, channel, set, knob))
+  }
+}
+
+test "a puzzle is dealt from any logbook and any seed" (book: Logbook, seed: Int) {
+  set_time_limit(120s)
+  puzzle = next_puzzle(book, seed)
+  expect puzzle.sets.size == 13 and 0.0 <= puzzle.opening <= 8.0
 }
