@@ -9,7 +9,11 @@ pub const usual_seed = 9
 pub fn first_puzzle() -> Puzzle { puzzle.next_puzzle(Logbook {}, usual_seed) }
 
 // For someone who prefers stillness, the film waits on its first picture.
-pub fn open_shop(is_still: Bool = true, seed: Int = usual_seed, book: Logbook? = none) -> BrowserTab {
+pub fn open_shop(
+  is_still: Bool = true,
+  seed: Int = usual_seed,
+  book: Logbook? = none,
+) -> BrowserTab {
   tab = open_blank_tab()
   if book is some(saved) { tab.store(:local, "logbook", json.encode(saved)) }
   tab.set_frame_rate(5)

@@ -296,6 +296,12 @@ test "a late set stays late as the film plays, and the next job starts on its ow
   done = Job { kind: :timing, size: 30, was_noticed: true, was_seamless: false }
   next = next_puzzle(Logbook { jobs: book.jobs + [done] }, seed)
   expect_just_the_culprit_is_out(tab, next, next.opening)
+
+  // The frames are back too, just as a fresh page paints them.
+  carried_on = some_pixels(tab)
+  tab.reload()
+  wait(500ms)
+  expect some_pixels(tab) == carried_on
 }
 
 // Such a fault moves an outline by about a pixel, so this reads the mixed colors on the outlines

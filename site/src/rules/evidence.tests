@@ -1,3 +1,5 @@
+import random
+
 fn set_at(left: F64) -> Television {
   Television { cabinet: Rect { left, top: 0, width: 200, height: 200 }, model: :monitor }
 }
@@ -115,6 +117,16 @@ test "a zoom shows only in an outline that passes well clear of the screen's cen
   expect horizon(top: 73).witnesses(row, 1, :zoom).size == 2
 }
 
+test "a zoom is about the suspect's own center, and not its neighbor's" {
+  lower = Television {
+    ..set_at(200),
+    cabinet: Rect { left: 200, top: 50, width: 200, height: 200 },
+  }
+
+  expect horizon(top: 95).witnesses([set_at(0), lower], 0, :zoom).is_empty()
+  expect horizon(top: 95).witnesses([set_at(0), lower], 1, :zoom) == Set.of([0])
+}
+
 test "an upright edge joins a set to those above and below, and shows only a sideways shift" {
   column = List.filled_by(3, i => {
     Television {
@@ -131,4 +143,18 @@ test "an upright edge joins a set to those above and below, and shows only a sid
 
   expect glimpse.witnesses(column, 1, :horizontal) == Set.of([0, 2])
   expect glimpse.witnesses(column, 1, :vertical).is_empty()
+}
+
+// Speeds are worked out as if the two pictures were a blink apart.
+test "a film's witnesses come from its picture at that moment, and the one a blink later" {
+  channel = each(Channel.all)
+  var rng = random.new(1)
+  sets = heap.stack(edit rng)
+  for seconds in [0.0, 7.3, 18.1] {
+    glimpse = Glimpse { now: channel.picture(seconds), soon: channel.picture(seconds + blink) }
+    for set in 0..sets.size {
+      expect witnesses(sets, channel, set, :timing, seconds)
+        == glimpse.witnesses(sets, set, :timing)
+    }
+  }
 }

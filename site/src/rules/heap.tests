@@ -48,3 +48,13 @@ test "neighbors share a side, and not just a corner" {
   expect not are_neighbors(set, set_at(200, 190))
   expect not are_neighbors(set, set)
 }
+
+test "neighbors face each other for at least 40 px, across at most 24, whichever is asked about" {
+  set = set_at(0, 0)
+  for (left, top, borders) in [
+    (200, 160, true), (200, 161, false), (0, 224, true), (0, 225, false),
+  ] {
+    other = set_at(left, top)
+    expect are_neighbors(set, other) == borders and are_neighbors(other, set) == borders
+  }
+}
