@@ -19,15 +19,32 @@ It's written in Stet, whose pages are experimental. This one has only been tried
 
 ## The rules that it keeps
 
-**Exactly one set is faulty.** It's proved that one set of the heap is faulty while you search, and that no other set ever is.
+One question is open. The spec says that there's *always* evidence to see, which is taken to mean in every round, and not at every instant. Watched twenty times a second, about one deal in ten has a brief lapse, and someone could pause the film in one. Looking more often would slow every deal, and still not cover every instant.
 
-**A whole number of clicks restores it perfectly.** It's proved that at most five clicks of one knob leave no error at all, and that whole clicks bring any knob back from wherever you've turned it.
+**Exactly one set is faulty.** It's proved that one set of the heap is faulty while you search, that no other set ever is, and that the faulty one is never marked as tested OK.
 
-**A fault goes only where there's evidence.** A neighbor is a *witness* while a visible, moving outline runs between its screen and the faulty one, in a way that this kind of fault would break. The 24-second film is examined at 97 moments. It's proved that every puzzle has two or more witnesses at once at two thirds of those moments, and at least one at all of them. That holds because the rule is checked on every deal, which tries sets and heaps until one passes. Finding the witnesses is only tested, and so is that a deal ends. The quarter of a second between two moments is only spot-checked, so the evidence could lapse that briefly.
+**A whole number of clicks restores it perfectly.** It's proved that however the search ends, the knobs are at 0, and at most five clicks of one knob leave no error at all. No other setting counts as seamless, and whole clicks bring any knob back from wherever you've turned it.
 
-**The scorecard is honest.** It's proved that a round's line for the logbook has its fault's kind and size, and that the figure worked out for each kind is the smallest of those logged as noticed.
+**A fault goes only where there's evidence.** A neighbor is a *witness* while a visible, moving outline runs between its screen and the faulty one, in a way that this kind of fault would break. The 24-second film is examined at 97 evenly spaced moments. It's proved of every puzzle that:
 
-The proofs are about calls that return, and say nothing of what's drawn. These are only tested: the painting, whose pixels are read back and compared with the film's shapes; the controls, the words and the saving; the stacking of the heap; and how faults shrink and grow. No test listens to the sounds.
+- At least 65 of those moments have two or more witnesses at once, and all of them have one.
+- The evidence never lapses for as long as a quarter of a second.
+- The picture that it opens on has two witnesses. That's the still that you see if the film starts paused.
+- A witness is always another set, which borders the faulty one.
+
+The first three hold because the evidence is checked on every deal, which tries sets and heaps until one passes. Finding the outlines that make a witness is only tested, and so are which cabinets count as bordering, and that a deal ends.
+
+**Each job follows the logbook.** It's proved that the channels take turns, and that a puzzle's fault is of a kind that has come up least, at the size worked out for that kind. Working out that size is only tested: it goes two sizes down after a fault is noticed, and one up after a miss.
+
+**The scorecard is honest.** It's proved that a round gives one line for the logbook, with its fault's kind, the size of the error that you were searching for, and whether your repair was seamless. The line says noticed only if your first pick was right. It's also proved that the figure worked out for each kind is the smallest of those logged as noticed, and that Start over wipes nothing until you've said yes. Saving that line and showing those figures are only tested.
+
+The proofs are about calls that return, and say nothing of what's drawn. The one about Start over relies on Stet's experimental model of a page. These are only tested:
+
+- The painting. Pixels are read back and compared with the film's shapes, for each knob's fault on each channel, before and after its cure. On a few puzzles, they're also read while the film plays, on the next job and after the melt. The smallest faults are only checked to change some pixels.
+- That the page deals from the saved logbook, and starts each film on its opening picture.
+- The controls, the words, the ranks and the stacking of the heap.
+
+No test listens to the sounds, or says that a person can see the smallest faults.
 
 ## The code
 
