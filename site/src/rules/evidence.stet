@@ -60,7 +60,7 @@ pub spec fn promised_moments() -> [F64] { range_list(0, 97).map(i => 24.0 * F64(
 
 claim loop_seconds == 24.0
 
-// The film starts on a moment, so this holds each time that it comes round.
+// The first moment is at 0 s, so this holds across the join each time that the film comes round.
 pub proof fn a_moment_is_never_far_behind(now: F64) {
   require 0.0 <= now <= 24.0
   claim any time in promised_moments() { now - 0.25 < time <= now }
