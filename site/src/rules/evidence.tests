@@ -45,6 +45,11 @@ test "an outline that's covered on either screen is no evidence" {
     .is_empty()
 }
 
+test "a covered outline is no evidence, even where its cover has an edge in the same place" {
+  cover = [slab(0x000080, 400, 650, -50), slab(0xffff00, 400, 650, 100)]
+  expect rising_horizon(in_front: cover).witnesses(row, 1, :vertical) == Set.of([0])
+}
+
 test "an outline that's too faint is no evidence" {
   glimpse = Glimpse { now: [slab(0x0a0a0a, -50, 650, 100)], soon: [slab(0x0a0a0a, -50, 650, 99)] }
   expect glimpse.witnesses(row, 1, :vertical).is_empty()
