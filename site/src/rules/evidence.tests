@@ -55,6 +55,32 @@ test "an outline that's too faint is no evidence" {
   expect glimpse.witnesses(row, 1, :vertical).is_empty()
 }
 
+// A still slab across the whole row, whose edge is within half a pixel of the horizon.
+data Clutter { color: shape.Color, opacity: shape.Percent, tenths_down: Tenths }
+type Tenths = Int where -5 <= it <= 5
+
+fn Clutter.shape(self) -> Shape {
+  Shape { ..slab(@color, -50, 650, 100.0 + F64(@tenths_down) / 10.0), opacity: @opacity }
+}
+
+// On the right screen, the horizon is either covered or too faint.
+test "no still edges, in front or behind, make evidence of an outline that can't be seen" (
+  behind: List<Clutter>,
+  in_front: List<Clutter>,
+  is_covered: Bool,
+) {
+  cover: List<Shape> = if is_covered { [slab(0x000080, 400, 650, -50)] } else { [] }
+  (back, front) = (behind.map(it => it.shape()), cover + in_front.map(it => it.shape()))
+  opacity = if is_covered { 100 } else { 5 }
+  glimpse = Glimpse {
+    now: back + [Shape { ..slab(0xffffff, -50, 650, 100), opacity }] + front,
+    soon: back + [Shape { ..slab(0xffffff, -50, 650, 99), opacity }] + front,
+  }
+
+  expect not glimpse.witnesses(row, 1, :vertical).has(2)
+  expect glimpse.witnesses(row, 2, :vertical).is_empty()
+}
+
 test "a horizon shows up a tilt or a delay, but not a sideways shift" {
   expect rising_horizon().witnesses(row, 1, :tilt).size == 2
   expect rising_horizon().witnesses(row, 1, :timing).size == 2
