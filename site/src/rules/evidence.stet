@@ -111,8 +111,8 @@ fn Glimpse.witnesses(self, sets: [Television], suspect: Int, knob: Knob) -> Set<
       if here.screen != suspect or found.has(there.screen) { continue }
       is_telling = are_neighbors(sets[suspect], sets[there.screen])
         and here.is_broken_by(knob, screens[suspect].center())
-        and here.is_seen_moving(@now)
-        and there.is_seen_moving(@now)
+        and here.is_seen_moving(@now, i)
+        and there.is_seen_moving(@now, i)
       if is_telling { found.add(there.screen) }
     }
   }
@@ -165,12 +165,19 @@ fn crossings(
   found
 }
 
-// An outline that another shape covers has the same color on both sides.
-fn Sighting.is_seen_moving(self, picture: [Shape]) -> Bool {
+// The two sides have to differ because of `shape`, whose outline this is. Where it's covered or
+// faint, they may still differ because another edge runs through the same place.
+fn Sighting.is_seen_moving(self, picture: [Shape], shape: Int) -> Bool {
   if @speed.abs() < least_speed { return false }
-  aside = @normal * 0.25
-  contrast = brightness(color_at(picture, @at + aside)) - brightness(color_at(picture, @at - aside))
+  contrast = @contrast(picture)
   contrast.abs() >= least_contrast
+    and (contrast - @contrast(picture, without: shape)).abs() >= least_contrast
+}
+
+fn Sighting.contrast(self, picture: [Shape], without: Int? = none) -> Int {
+  aside = @normal * 0.25
+  brightness(color_at(picture, @at + aside, without: without))
+    - brightness(color_at(picture, @at - aside, without: without))
 }
 
 // A fault that slides an outline along itself leaves no trace, as with a horizon that's shifted

@@ -29,10 +29,10 @@ test "between the moments that were examined, a lapse in the evidence is brief a
   expect longest_lapse(counts) <= 5 and counts.count(count => count == 0) <= 5
 }
 
-test "the evidence can lapse between two moments, as it does here for about 150 ms" {
+test "the evidence can lapse between two moments, as it does here for about 200 ms" {
   set_time_limit(120s)
-  counts = watch(deal(906, :orbit, :tilt, 12))
-  expect counts[89..94] == [1, 0, 0, 0, 1] and longest_lapse(counts) == 3
+  counts = watch(deal(957, :orbit, :tilt, 12))
+  expect counts[396..402] == [1, 0, 0, 0, 0, 1] and longest_lapse(counts) == 4
 }
 
 test "a film that has a lone witness at 0 s opens later, on a picture that has two" {

@@ -36,11 +36,13 @@ pub fn Shape.covers(self, point: Point) -> Bool {
   is_inside
 }
 
-// The picture is black where no shape covers it.
-pub fn color_at(picture: [Shape], point: Point) -> Color {
+// The picture is black where no shape covers it. `without` is the place of a shape to leave out.
+pub fn color_at(picture: [Shape], point: Point, without: Int? = none) -> Color {
   var color: Color = 0
-  for shape in picture {
-    if shape.covers(point) { color = blend(color, shape.color, shape.opacity) }
+  for i, shape in picture {
+    if without != some(i) and shape.covers(point) {
+      color = blend(color, shape.color, shape.opacity)
+    }
   }
 
   color
