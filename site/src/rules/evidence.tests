@@ -189,3 +189,16 @@ test "a film's witnesses come from its picture at that moment, and the one a bli
     }
   }
 }
+
+// A film ends on the picture that it starts with, though its rays and spokes have changed places.
+test "the evidence at the very end of a film is the same as at its start" {
+  (channel, knob) = (each(Channel.all), each(Knob.all))
+  for seed in 0..3 {
+    var rng = random.new(seed)
+    sets = heap.stack(edit rng)
+    for set in 0..sets.size {
+      expect witnesses(sets, channel, set, knob, loop_seconds - 0.000001)
+        == witnesses(sets, channel, set, knob, 0.0)
+    }
+  }
+}
