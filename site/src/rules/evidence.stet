@@ -82,8 +82,7 @@ pub fn witnesses(
 ) -> Set<Int> {
   claim are_all_neighbors(sets, suspect, result)
 
-  glimpse = Glimpse { now: channel.picture(seconds), soon: channel.picture(seconds + blink) }
-  glimpse.witnesses(sets, suspect, knob)
+  Glimpse(channel, seconds).witnesses(sets, suspect, knob)
 }
 
 // The suspect is never its own witness, and nor is a set that stands apart from it.
@@ -98,6 +97,10 @@ spec fn are_all_neighbors(sets: [Television], suspect: Int, others: Set<Int>) ->
 
 // A picture, and the same one a blink later.
 type Glimpse { now: List<Shape>, soon: List<Shape> }
+
+fn Glimpse.new(channel: Channel, seconds: F64) -> Glimpse {
+  Glimpse { now: channel.picture(seconds), soon: channel.picture(seconds + blink) }
+}
 
 fn Glimpse.witnesses(self, sets: [Television], suspect: Int, knob: Knob) -> Set<Int> {
   claim are_all_neighbors(sets, suspect, result)

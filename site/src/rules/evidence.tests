@@ -1,4 +1,5 @@
 import random
+import ./geometry { window_height, window_width }
 
 fn set_at(left: F64) -> Television {
   Television { cabinet: Rect { left, top: 0, width: 200, height: 200 }, model: :monitor }
@@ -199,6 +200,23 @@ test "the evidence at the very end of a film is the same as at its start" {
     for set in 0..sets.size {
       expect witnesses(sets, channel, set, knob, loop_seconds - 0.000001)
         == witnesses(sets, channel, set, knob, 0.0)
+    }
+  }
+}
+
+// These glimpses follow on from each other, so a jump anywhere in the film would fall within one.
+test "nothing in the window jumps within a glimpse, so every speed is a real one" {
+  set_time_limit(120s)
+  channel = each(Channel.all)
+  window = Rect { left: 0, top: 0, width: window_width, height: window_height }
+  for step in 0..1200 {
+    glimpse = Glimpse(channel, (F64(step) + 0.5) * blink)
+    for i, shape in glimpse.now {
+      for corner, at in shape.outline {
+        if window.contains(at) {
+          expect (glimpse.soon[i].outline[corner] - at).length() < 10.0
+        }
+      }
     }
   }
 }
