@@ -16,9 +16,10 @@ pub table Channel | title: Str {
 }
 
 // A channel's pictures all have the same shapes with the same corners, in the same order. That's
-// how a point on an outline is followed from one moment to the next.
-pub fn Channel.picture(self, seconds: F64) -> List<Shape> {
-  turn = tau * seconds.floor_mod(loop_seconds) / loop_seconds
+// how a point on an outline is followed from one moment to the next. Shapes that look alike change
+// places when the film starts again, so to follow one, pass `later`, which runs on past the end.
+pub fn Channel.picture(self, seconds: F64, later: F64 = 0.0) -> List<Shape> {
+  turn = tau * (seconds.floor_mod(loop_seconds) + later) / loop_seconds
   scene = match self {
     :sea => sea.draw(turn)
     :orbit => orbit.draw(turn)

@@ -99,7 +99,7 @@ spec fn are_all_neighbors(sets: [Television], suspect: Int, others: Set<Int>) ->
 type Glimpse { now: List<Shape>, soon: List<Shape> }
 
 fn Glimpse.new(channel: Channel, seconds: F64) -> Glimpse {
-  Glimpse { now: channel.picture(seconds), soon: channel.picture(seconds + blink) }
+  Glimpse { now: channel.picture(seconds), soon: channel.picture(seconds, later: blink) }
 }
 
 fn Glimpse.witnesses(self, sets: [Television], suspect: Int, knob: Knob) -> Set<Int> {
