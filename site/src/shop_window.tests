@@ -2,6 +2,7 @@
 import test_tabs { BrowserTab, css, wait }
 import ./channels/channel { Channel }
 import ./helpers { first_puzzle, heading, open_shop, repair, set_label }
+import ./rules/evidence { witnesses }
 import ./rules/fault { Kind, Knob }
 import ./rules/geometry { Point, polar }
 import ./rules/logbook { Job, Logbook }
@@ -302,6 +303,26 @@ test "a late set stays late as the film plays, and the next job starts on its ow
   tab.reload()
   wait(500ms)
   expect some_pixels(tab) == carried_on
+}
+
+fn witnesses_at(puzzle: Puzzle, seconds: F64) -> Int {
+  witnesses(puzzle.sets, puzzle.channel, puzzle.culprit, puzzle.fault.knob, seconds).size
+}
+
+test "a pause where the evidence lapses skips to the next picture that has two witnesses" {
+  set_time_limit(120s)
+  (tab, puzzle) = (open_shop(seed: 11), next_puzzle(Logbook {}, 11))
+  expect puzzle.opening == 0.0 and witnesses_at(puzzle, 2.8) == 0
+  tab.click("Play")
+  wait(2800ms)
+  tab.click("Pause")
+  wait(500ms)
+
+  clear = List
+      .filled_by(97, i => 24.0 * F64(i) / 97.0)
+      .first_where(time => time > 2.8 and witnesses_at(puzzle, time) >= 2)
+    else panic("most moments have two witnesses")
+  expect_just_the_culprit_is_out(tab, puzzle, clear)
 }
 
 // Such a fault moves an outline by about a pixel, so this reads the mixed colors on the outlines
