@@ -32,6 +32,9 @@ pub var is_paused = prefers_stillness()
 var seconds_played = 0.0
 pub live film_seconds = @round.puzzle.opening + @seconds_played
 
+// However the film came to be still, the picture that it rests on says which set is wrong.
+tested claim if @is_paused { @round.puzzle.is_clear_at(@film_seconds) }
+
 // This goes from 0 to 1 as the frames melt.
 pub var melted = 0.0
 

@@ -19,6 +19,11 @@ pub type Puzzle {
   claim has_evidence(@sets, @channel, @culprit, @fault.knob)
   claim witnesses(@sets, @channel, @culprit, @fault.knob, @opening).size >= 2
 
+// Whether two neighbors show the fault in this one picture.
+pub fn Puzzle.is_clear_at(self, seconds: F64) -> Bool {
+  witnesses(@sets, @channel, @culprit, @fault.knob, seconds).size >= 2
+}
+
 // Tries the sets in a random order. If none of them has evidence, the heap is stacked again.
 pub fn deal(seed: Int, channel: Channel, kind: Kind, size: Grains) -> Puzzle {
   proved require sizes.has(size)
