@@ -29,8 +29,7 @@ pub var shows_original = false
 pub live shown = if @shows_original { @round.as_found() } else { @round }
 
 pub var is_paused = prefers_stillness()
-var seconds_played = 0.0
-pub live film_seconds = @round.puzzle.opening + @seconds_played
+pub var film_seconds = @round.puzzle.opening
 
 // However the film came to be still, the picture that it rests on says which set is wrong.
 tested claim if @is_paused { @round.puzzle.is_clear_at(@film_seconds) }
@@ -48,12 +47,15 @@ task keep_time {
     // A hidden tab gets no frames, so a long gap counts as a short one.
     seconds = min(now - last_frame, 250.0) / 1000.0
     last_frame = now
-    if not @is_paused { @seconds_played += seconds }
+    if not @is_paused { @film_seconds += seconds }
     if @round.phase == :revealed { @melted = min(@melted + seconds / melt_seconds, 1.0) }
   }
 }
 
-pub fn toggle_pause() { @is_paused = not @is_paused }
+pub fn toggle_pause() {
+  @is_paused = not @is_paused
+  if @is_paused { @film_seconds = @round.puzzle.still_from(@film_seconds) }
+}
 
 pub fn pick(set: Int) {
   @round.pick(set)
@@ -83,7 +85,7 @@ pub fn close_shop() { @is_closed = true }
 
 pub fn next_job() {
   @round = Round(next_puzzle(@book, seed()))
-  (@seconds_played, @melted) = (0.0, 0.0)
+  (@film_seconds, @melted) = (@round.puzzle.opening, 0.0)
   (@shows_original, @is_closed) = (false, false)
 }
 

@@ -8,7 +8,7 @@ import ./shape { Shape, brightness, color_at }
 
 // The film is examined about four times a second, and a third of those moments may have a lone
 // witness. The count is prime, so they don't keep catching a repeating motion in the same poses.
-const moments = List.filled_by(97, i => loop_seconds * F64(i) / 97.0)
+pub const moments = List.filled_by(97, i => loop_seconds * F64(i) / 97.0)
 const most_thin_moments = 32
 
 // What an outline needs, to count as evidence.

@@ -1,7 +1,7 @@
 // A heap, a film and the one fault that's hidden in them.
 import random
-import /site/src/channels/channel { Channel }
-import ./evidence { first_clear_moment, has_evidence, witnesses }
+import /site/src/channels/channel { Channel, loop_seconds }
+import ./evidence { first_clear_moment, has_evidence, moments, witnesses }
 import ./fault { Fault, Grains, Kind, random_fault, sizes }
 import ./heap { Television }
 import ./logbook { Logbook }
@@ -22,6 +22,17 @@ pub type Puzzle {
 // Whether two neighbors show the fault in this one picture.
 pub fn Puzzle.is_clear_at(self, seconds: F64) -> Bool {
   witnesses(@sets, @channel, @culprit, @fault.knob, seconds).size >= 2
+}
+
+// Where the film rests if it's paused at this time. A picture that isn't clear gives way to the
+// next moment that is, which may be the opening of the next lap.
+pub fn Puzzle.still_from(self, seconds: F64) -> F64 {
+  claim witnesses(@sets, @channel, @culprit, @fault.knob, result).size >= 2
+  claim if @is_clear_at(seconds) { identical(result, seconds) }
+
+  if @is_clear_at(seconds) { return seconds }
+  now = seconds.floor_mod(loop_seconds)
+  moments.first_where(time => time > now and @is_clear_at(time)) else @opening
 }
 
 // Tries the sets in a random order. If none of them has evidence, the heap is stacked again.

@@ -35,6 +35,23 @@ test "the evidence can lapse between two moments, as it does here for about 200 
   expect counts[396..402] == [1, 0, 0, 0, 0, 1] and longest_lapse(counts) == 4
 }
 
+test "a pause skips only the moments that aren't clear, on any lap of the film" {
+  set_time_limit(120s)
+  puzzle = deal(3, :sea, :timing, 12)
+  lap = each(0.0, 48.0)
+  var skips = 0
+  for step in 0..240 {
+    now = F64(step) / 10.0
+    still = puzzle.still_from(lap + now)
+    if still == lap + now { continue }
+    skips += 1
+    skipped = moments.filter(time => (time - now).floor_mod(24.0) < (still - now).floor_mod(24.0))
+    expect not skipped.any(time => puzzle.is_clear_at(time))
+  }
+
+  expect skips > 0
+}
+
 test "a film that has a lone witness at 0 s opens later, on a picture that has two" {
   puzzle = deal(3, :sea, :timing, 12)
   expect witnesses(puzzle.sets, :sea, puzzle.culprit, :timing, 0.0).size == 1
