@@ -126,3 +126,14 @@ test "two tabs share the logbook, and one carries on after the other wipes it" {
   first.click("Next job")
   expect progress(first) == "Day 1, job 1 of 12"
 }
+
+test "a certificate stays on its own day when another tab starts on the next" {
+  set_time_limit(120s)
+  jobs = List.filled(11, Job { kind: :tilt, size: 8, was_noticed: true, was_seamless: true })
+  (first, second) = (open_shop(book: Logbook { jobs }), open_shop())
+  for step in ["Show me which", "Melt the frames", "Close the shop"] { first.click(step) }
+  for step in ["Show me which", "Melt the frames"] { second.click(step) }
+  expect progress(second) == "Day 2, job 1 of 12"
+  expect first.texts(css(".certificate p"))
+    == ["Today you spotted 11 of 12 faults at the first pick, and made 11 seamless repairs."]
+}
