@@ -137,3 +137,42 @@ test "a certificate stays on its own day when another tab starts on the next" {
   expect first.texts(css(".certificate p"))
     == ["Today you spotted 11 of 12 faults at the first pick, and made 11 seamless repairs."]
 }
+
+// The nth job is spotted if it's on day 1, and so no other day has the same certificate.
+fn book_of(size: Size) -> Logbook {
+  Logbook {
+    jobs: List.filled_by(size, n => {
+      Job { kind: :tilt, size: 8, was_noticed: n < 12, was_seamless: false }
+    }),
+  }
+}
+
+test "a finished job keeps its number and its day, however many jobs other tabs go on to do" {
+  set_time_limit(120s)
+  number = each(0, 10, 11, 12, 23)
+  tab = open_shop(book: book_of(number))
+  for step in ["Show me which", "Melt the frames"] { tab.click(step) }
+  for size in number + 1..=number + 14 {
+    tab.store(:local, "logbook", json.encode(book_of(size)))
+    lamps = min(size - number / 12 * 12, 12)
+    expect progress(tab) == "Day {number / 12 + 1}, job {number % 12 + 1} of 12"
+    expect tab.count(css(".lamps [role=img]")) == lamps
+    expect tab.count(css(".lamps .noticed")) == (if number < 12 { lamps } else { 0 })
+    expect tab.texts(css(".bench .primary"))
+      == [if lamps == 12 { "Close the shop" } else { "Next job" }]
+  }
+}
+
+test "a certificate is only shown for twelve jobs, whatever another tab leaves of the logbook" {
+  set_time_limit(120s)
+  tab = open_shop(book: book_of(11))
+  for step in ["Show me which", "Melt the frames", "Close the shop"] { tab.click(step) }
+  for size in reverse 0..=25 {
+    tab.store(:local, "logbook", json.encode(book_of(size)))
+    expect tab.count(css(".certificate")) == (if size >= 12 { 1 } else { 0 })
+    expect tab.count(css(".certificate .noticed")) == (if size >= 12 { 12 } else { 0 })
+  }
+
+  tab.click("Next job")
+  expect progress(tab) == "Day 1, job 1 of 12"
+}
