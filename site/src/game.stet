@@ -17,12 +17,17 @@ pub live book = @saved.value
 
 pub var round = Round(next_puzzle(@book, seed()))
 
-// A round is in the logbook from the moment that its frames melt. Another tab may have wiped it.
-pub live job_index = max(@book.jobs.size - (if @round.phase == :revealed { 1 } else { 0 }), 0)
+// Where this round's line went in the logbook, once its frames have melted. Another tab may since
+// have added more lines, or wiped them all.
+var logged_at: Int? = none
+pub live job_index = min(@logged_at else @book.jobs.size, @book.jobs.size)
 pub live day = @job_index / jobs_per_day + 1
-pub live today: List<Job> = @book.jobs[(@day - 1) * jobs_per_day..]
+pub live today: List<Job> =
+  @book.jobs[(@day - 1) * jobs_per_day..min(@day * jobs_per_day, @book.jobs.size)]
 pub live is_day_over = @today.size == jobs_per_day
-pub var is_closed = false
+
+var wants_to_close = false
+pub live is_closed = @wants_to_close and @is_day_over
 
 // After the melt, the player can look back at the fault as it was.
 pub var shows_original = false
@@ -74,19 +79,23 @@ pub fn center_knobs() { @round.center_knobs() }
 
 pub fn melt() {
   job = @round.melt() else return
-  @saved.change(it => it.jobs.push(job))
+  @logged_at = @saved.change(it => {
+    it.jobs.push(job)
+    it.jobs.size - 1
+  })
+
   if job.was_seamless { sound.fanfare() } else { sound.sigh() }
   if prefers_stillness() { @melted = 1.0 }
 }
 
 pub fn compare(shows_original: Bool) { @shows_original = shows_original }
 
-pub fn close_shop() { @is_closed = true }
+pub fn close_shop() { @wants_to_close = true }
 
 pub fn next_job() {
   @round = Round(next_puzzle(@book, seed()))
   (@film_seconds, @melted) = (@round.puzzle.opening, 0.0)
-  (@shows_original, @is_closed) = (false, false)
+  (@logged_at, @shows_original, @wants_to_close) = (none, false, false)
 }
 
 pub fn start_over() {
