@@ -1,5 +1,5 @@
 import json
-import test_tabs { BrowserTab, css }
+import test_tabs { BrowserTab, css, role, wait }
 import ./helpers { first_puzzle, heading, open_shop, repair, set_label, usual_seed }
 import ./rules/puzzle { next_puzzle }
 
@@ -175,4 +175,11 @@ test "a certificate is only shown for twelve jobs, whatever another tab leaves o
 
   tab.click("Next job")
   expect progress(tab) == "Day 1, job 1 of 12"
+}
+
+test "the keyboard can bring up a lamp's tip, which alone gives that job's size" {
+  tab = open_shop(book: book_of(1))
+  tab.press_in("Show me which", "tab")
+  wait(1s)
+  expect tab.texts(role(:tooltip)) == ["Job 1: 3.2°, spotted, seam left"]
 }
