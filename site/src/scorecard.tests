@@ -183,3 +183,21 @@ test "the keyboard can bring up a lamp's tip, which alone gives that job's size"
   wait(1s)
   expect tab.texts(role(:tooltip)) == ["Job 1: 3.2°, spotted, seam left"]
 }
+
+test "on every screen, Tab reaches each tip that a mouse could" {
+  set_time_limit(120s)
+  tab = open_shop(book: book_of(11))
+  for step in ["Mute", "Show me which", "Melt the frames", "Close the shop"] {
+    tab.click(step)
+    tips = if step == "Close the shop" { "dialog [data-tip]" } else { "[data-tip]" }
+    var shown = Set<Text>()
+    for _ in 0..35 {
+      tab.press("tab")
+      if tab.count(css("{tips}:focus")) == 0 { continue }
+      wait(400ms)
+      for tip in tab.texts(role(:tooltip)) { shown.add(tip) }
+    }
+
+    expect shown.size == tab.count(css(tips)) and shown.size > 0
+  }
+}
