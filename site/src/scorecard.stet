@@ -60,6 +60,7 @@ view Lamps() {
         words = "Job {i + 1}: {summary(job)}"
         <i
           role="img"
+          tabindex="0"
           aria-label={words}
           data-tip={words}
           class.noticed={job.was_noticed}
