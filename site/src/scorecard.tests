@@ -201,3 +201,11 @@ test "on every screen, Tab reaches each tip that a mouse could" {
     expect shown.size == tab.count(css(tips)) and shown.size > 0
   }
 }
+
+test "on a phone that's held sideways, the certificate opens with its rank in sight" {
+  tab = open_shop(book: book_of(11))
+  tab.resize(667, 375)
+  for step in ["Show me which", "Melt the frames", "Close the shop"] { tab.click(step) }
+  wait(1s)
+  expect tab.bounding_box(css(".certificate h2")).y >= tab.bounding_box(css("dialog")).y
+}
