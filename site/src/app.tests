@@ -1,5 +1,6 @@
-import test_tabs { css }
+import test_tabs { css, wait }
 import ./helpers { first_puzzle, heading, open_shop, set_label }
+import ./rules/logbook { Job, Logbook }
 
 with test_tabs
 
@@ -68,4 +69,18 @@ test "a double click on Melt doesn't skip the verdict, however long that is" {
 test "random clicks and reloads never break the page" {
   set_time_limit(120s)
   open_shop().run_random_steps(40)
+}
+
+test "on short and narrow screens, each stage of a job opens with its heading in sight" {
+  set_time_limit(120s)
+  (width, height) = each((320, 568), (568, 320), (667, 375), (1280, 500))
+  job = Job { kind: :tilt, size: 8, was_noticed: true, was_seamless: true }
+  tab = open_shop(book: Logbook { jobs: List.filled(11, job) })
+  tab.resize(width, height)
+  for step in ["Show me which", "Melt the frames", "Close the shop", "Open up tomorrow"] {
+    tab.click(step)
+    wait(1s)
+    box = tab.bounding_box(css(if step == "Close the shop" { "dialog h2" } else { ".bench h2" }))
+    expect box.y >= 0.0 and box.y + box.height <= F64(height)
+  }
 }
