@@ -71,3 +71,11 @@ i {
   font-size: 2rem;
   line-height: 1.1;
 }
+
+/* The button takes the focus, so it stays in sight, or a short screen would scroll down to it.
+   Its shadow hides the rows that pass beneath. */
+.certificate .primary {
+  position: sticky;
+  bottom: 0;
+  box-shadow: 0 1.25rem 0 1.5rem var(--background);
+}
