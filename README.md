@@ -19,7 +19,12 @@ It's written in Stet, whose pages are experimental. This one has only been tried
 
 ## The rules that it keeps
 
-One question is open. The spec says that there's *always* evidence to see, which is taken to mean in every round, and not at every instant. Watched twenty times a second, about one deal in ten has a brief lapse, and someone could pause the film in one. Looking more often would slow every deal, and still not cover every instant.
+These questions are open:
+
+- **Is "always evidence" meant of every instant?** It's taken to mean every round, and every paused picture. While the film plays, about one deal in eight has a brief lapse, and a lone witness has been seen to last nearly 3 s. Asking for two at every moment that's examined would leave about two sets of a heap that could be faulty, where there are now about six.
+- **Should the smallest faults be visible?** The evidence doesn't depend on a fault's size. At the smallest, a witness's outline may break by just 0.2 px, and about two in five zooms and tilts open with none that breaks by a whole pixel. The sizes could stop sooner, but a sharp eye might then find no limit.
+- **Is one right pick enough to have noticed a fault?** A lucky guess counts, and stays on the scorecard. Always picking the fourth set is right about one time in six. A size could have to be spotted twice.
+- **Should a job outlast a reload?** Nothing is saved before the melt, so a reload forgets a fault that was spotted, or one that was missed. With `?seed=`, it deals the same puzzle to someone who has seen the answer. A reload after the twelfth melt skips that day's certificate. The round could be saved as it goes.
 
 **Exactly one set is faulty.** It's proved that one set of the heap is faulty while you search, that no other set ever is, and that the faulty one is never marked as tested OK.
 
@@ -30,9 +35,10 @@ One question is open. The spec says that there's *always* evidence to see, which
 - At least 65 of those moments have two or more witnesses at once, and all of them have one.
 - The evidence never lapses for as long as a quarter of a second.
 - The picture that it opens on has two witnesses. That's the still that you see if the film starts paused.
+- The picture that's chosen for a pause has two witnesses. It's the one that you paused on if that has two, and otherwise the film skips ahead.
 - A witness is always another set, which borders the faulty one.
 
-The first three hold because the evidence is checked on every deal, which tries sets and heaps until one passes. Finding the outlines that make a witness is only tested, and so are which cabinets count as bordering, and that a deal ends.
+The first three hold because the evidence is checked on every deal, which tries sets and heaps until one passes, and the fourth because it's checked on every pause. Finding the outlines that make a witness is only tested, and so are which cabinets count as bordering, and that a deal ends.
 
 **Each job follows the logbook.** It's proved that the channels take turns, and that a puzzle's fault is of a kind that has come up least, at the size worked out for that kind. Working out that size is only tested: it goes two sizes down after a fault is noticed, and one up after a miss.
 
@@ -41,7 +47,8 @@ The first three hold because the evidence is checked on every deal, which tries 
 The proofs are about calls that return, and say nothing of what's drawn. The one about Start over relies on Stet's experimental model of a page. These are only tested:
 
 - The painting. Pixels are read back and compared with the film's shapes, for each knob's fault on each channel, before and after its cure. On a few puzzles, they're also read while the film plays, on the next job and after the melt. The smallest faults are only checked to change some pixels.
-- That the page deals from the saved logbook, and starts each film on its opening picture.
+- That the page deals from the saved logbook, starts each film on its opening picture, and rests it on the one that's chosen for a pause.
+- That a finished job keeps its number and its day while other tabs add to the logbook.
 - The controls, the words, the ranks and the stacking of the heap.
 
 No test listens to the sounds, or says that a person can see the smallest faults.

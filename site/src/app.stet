@@ -7,7 +7,8 @@ import ./scorecard { Certificate, Scorecard }
 import ./shop_window { ShopWindow }
 import ./sound
 
-// No handler wipes the scorecard without asking, or saves anything in some other way.
+// No handler starts over without asking, and only these three save anything. That a melt only adds
+// to the logbook is left to the tests.
 claim before game.start_over() { dialog.confirm returned true }
 claim never uses Storage.set except [game.melt, game.start_over, sound.toggle]
 

@@ -22,8 +22,10 @@ pub var round = Round(next_puzzle(@book, seed()))
 var logged_at: Int? = none
 pub live job_index = min(@logged_at else @book.jobs.size, @book.jobs.size)
 pub live day = @job_index / jobs_per_day + 1
+
 pub live today: List<Job> =
   @book.jobs[(@day - 1) * jobs_per_day..min(@day * jobs_per_day, @book.jobs.size)]
+
 pub live is_day_over = @today.size == jobs_per_day
 
 var wants_to_close = false
