@@ -35,10 +35,10 @@ These questions are open:
 - At least 65 of those moments have two or more witnesses at once, and all of them have one.
 - The evidence never lapses for as long as a quarter of a second.
 - The picture that it opens on has two witnesses. That's the still that you see if the film starts paused.
-- The picture that's chosen for a pause has two witnesses. It's the one that you paused on if that has two, and otherwise the film skips ahead.
+- The picture that's chosen for a pause has two witnesses. It's the one that you paused on, if that has two.
 - A witness is always another set, which borders the faulty one.
 
-The first three hold because the evidence is checked on every deal, which tries sets and heaps until one passes, and the fourth because it's checked on every pause. Finding the outlines that make a witness is only tested, and so are which cabinets count as bordering, and that a deal ends.
+The first three hold because the evidence is checked on every deal, which tries sets and heaps until one passes, and the fourth because it's checked on every pause. Finding the outlines that make a witness is only tested, and so are which cabinets count as bordering, that a deal ends, and that any other pause skips just to the next moment with two.
 
 **Each job follows the logbook.** It's proved that the channels take turns, and that a puzzle's fault is of a kind that has come up least, at the size worked out for that kind. Working out that size is only tested: it goes two sizes down after a fault is noticed, and one up after a miss.
 
