@@ -1,7 +1,9 @@
 // The job in hand, through reloads and across tabs. Seed 9's first puzzle has Set 13 30 px too
 // high.
+import random
 import test_tabs { BrowserTab, css }
-import ./helpers { heading, open_shop }
+import ./helpers { heading, open_shop, set_label, usual_seed }
+import ./rules/puzzle { Puzzle }
 
 with test_tabs
 
@@ -74,4 +76,38 @@ test "a day's certificate can be opened after a reload, and stays open until tom
   tab.click("Open up tomorrow")
   tab.reload()
   expect progress(tab) == "Day 2, job 1 of 12" and tab.count(css(".certificate")) == 0
+}
+
+// The presses of a day's last job, drawn at random, and the first press of the next day.
+fn draw_presses(seed: Int, puzzle: Puzzle) -> List<Text> {
+  var rng = random.new(seed)
+  wrong = rng.sample(List.filled_by(12, i => set_label(puzzle, after: i + 1)), seed % 4)
+  var presses = copy wrong
+  if wrong.size < 3 {
+    presses.push(if seed % 2 == 0 { set_label(puzzle) } else { "Show me which" })
+  }
+
+  tools = Knob.all.map(knob => "Turn {knob.label} {if rng.chance(0.5) { "up" } else { "down" }}")
+  presses.extend(rng.sample(tools + ["Hint", "All to 0"], 3))
+  presses + ["Melt the frames", "Close the shop", "Open up tomorrow", "Set {rng.between(1, 13)}"]
+}
+
+// All that a tab says, and where its first set or its marked set stands.
+fn sight(tab: BrowserTab) -> (Text, Text?) {
+  (tab.screen(), tab.attribute(css(".over:first-of-type"), "style"))
+}
+
+test "a job that's played across tabs and reloads goes just as it does in one tab that stays open" {
+  set_time_limit(300s)
+  seed = each(0..4)
+  line = Job { kind: :tilt, size: 8, was_noticed: true, was_seamless: true }
+  eleven = Logbook { jobs: List.filled(11, line) }
+  alone = open_shop(book: eleven, browser: "another")
+  tabs = [open_shop(book: eleven), open_shop()]
+  for i, label in draw_presses(seed, next_puzzle(eleven, usual_seed)) {
+    alone.click(label)
+    tabs[i % 2].click(label)
+    if (i + seed) % 3 == 0 { tabs[i % 2].reload() }
+    for tab in tabs { expect sight(tab) == sight(alone) }
+  }
 }

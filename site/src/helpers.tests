@@ -13,8 +13,9 @@ pub fn open_shop(
   is_still: Bool = true,
   seed: Int = usual_seed,
   book: Logbook? = none,
+  browser: Str = "tab",
 ) -> BrowserTab {
-  tab = open_blank_tab()
+  tab = open_blank_tab(browser: browser)
   if book is some(saved) { tab.store(:local, "logbook", json.encode(saved)) }
   tab.set_frame_rate(5)
   tab.set_reduced_motion(is_still)
