@@ -80,7 +80,9 @@ pub fn turn(knob: Knob, clicks: Int) {
 pub fn center_knobs() { @round.center_knobs() }
 
 pub fn melt() {
-  job = @round.melt() else return
+  if @round.phase != :tuning { return }
+  @round.melt()
+  job = @round.line() else return
   @logged_at = @saved.change(it => {
     it.jobs.push(job)
     it.jobs.size - 1

@@ -19,6 +19,8 @@ pub type Puzzle {
   claim has_evidence(@sets, @channel, @culprit, @fault.knob)
   claim witnesses(@sets, @channel, @culprit, @fault.knob, @opening).size >= 2
 
+pub fn Puzzle.has_set(self, set: Int) -> Bool { 0 <= set < @sets.size }
+
 // Whether two neighbors show the fault in this one picture.
 pub fn Puzzle.is_clear_at(self, seconds: F64) -> Bool {
   witnesses(@sets, @channel, @culprit, @fault.knob, seconds).size >= 2

@@ -26,11 +26,39 @@ pub type Round {
   claim not @cleared.has(@puzzle.culprit)
   claim if @phase == :searching { @cleared.size < 3 }
 
+// What the player has done to a puzzle. This is saved, so it may come back saying anything.
+pub data Work { cleared: List<Int>, finding: Finding?, dials: [Dial; 5], is_melted: Bool }
+
+// A job is begun by its first pick, or by asking to be shown.
+pub fn Work.is_begun(self) -> Bool { not @cleared.is_empty() or @finding is not none }
+
 pub fn Round.new(take puzzle: Puzzle) -> Round {
   claim result.phase == :searching and result.cleared.is_empty()
   claim identical(result.puzzle, old puzzle)
 
   Round { puzzle }
+}
+
+pub fn Round.work(self) -> Work {
+  Work { cleared: @cleared, finding: @finding, dials: @dials, is_melted: @phase == :revealed }
+}
+
+// Plays the work again on a fresh round. If that doesn't lead to the same work, no player did it.
+pub fn Round.resume(take puzzle: Puzzle, work: Work) -> Round? {
+  claim if result is some(round) { identical(round.puzzle, old puzzle) and round.work() == work }
+
+  if not work.cleared.all(set => puzzle.has_set(set)) { return none }
+  var round = Round(puzzle)
+  for set in work.cleared { round.pick(set) }
+  match work.finding {
+    some(:first_pick) | some(:later_pick) => round.pick(round.puzzle.culprit)
+    some(:pointed_out) => round.give_up()
+    none => {}
+  }
+
+  for knob in Knob.all { round.turn(knob, work.dials[Int(knob)]) }
+  if work.is_melted { round.melt() }
+  if round.work() == work { round } else { none }
 }
 
 pub fn Round.dial(self, knob: Knob) -> Dial { @dials[Int(knob)] }
@@ -125,14 +153,19 @@ pub fn Round.as_found(self) -> Round {
   Round { ..self, dials: [0; 5] }
 }
 
-// Ends the round, and returns its line for the logbook. A round can only be ended once.
-pub fn Round.melt(edit self) -> Job? {
-  claim (result is none) == (old @phase != :tuning) and @phase != :tuning
+// Ends the round, if its set has been found.
+pub fn Round.melt(edit self) {
   claim identical(self, Round {
     ..old self,
-    phase: if result is none { old @phase } else { :revealed },
+    phase: if old @phase == :tuning { :revealed } else { old @phase },
   })
 
+  if @phase == :tuning { @phase = :revealed }
+}
+
+// The round's line for the logbook, once it has ended.
+pub fn Round.line(self) -> Job? {
+  claim (result is none) == (@phase != :revealed)
   claim if result is some(job) {
     job.kind == @puzzle.fault.knob.kind
       and job.size == @puzzle.fault.size()
@@ -140,8 +173,7 @@ pub fn Round.melt(edit self) -> Job? {
       and job.was_seamless == @is_seamless()
   }
 
-  if @phase != :tuning { return none }
-  @phase = :revealed
+  if @phase != :revealed { return none }
   Job {
     kind: @puzzle.fault.knob.kind,
     size: @puzzle.fault.size(),
