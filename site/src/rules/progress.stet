@@ -3,6 +3,7 @@ import ./fault { Knob }
 import ./logbook { Logbook, jobs_per_day }
 import ./puzzle { next_puzzle }
 import ./round { Round }
+import ./saved { Docket, Saved }
 
 pub type Move =
   | pick(set: Int)
@@ -58,4 +59,58 @@ pub fn Progress.make(edit self, move: Move, seed: Int) {
       self = Progress(@book(), seed)
     }
   }
+}
+
+pub fn Progress.saved(self) -> Saved {
+  docket = Docket {
+    number: @earlier.jobs.size,
+    seed: @seed,
+    work: @round.work(),
+    has_hint: @has_hint,
+    is_closed: @is_closed,
+  }
+
+  Saved { jobs: @book().jobs, in_hand: docket }
+}
+
+// Gives none unless real play could have saved this. Dealing is slow, so if `known` has the same
+// puzzle, it's taken from there.
+fn resume(saved: Saved, known: read Progress?) -> Progress? {
+  docket = try saved.in_hand
+  if docket.number > saved.jobs.size { return none }
+  (earlier, seed) = (Logbook { jobs: saved.jobs[..docket.number] }, docket.seed)
+  puzzle = match known {
+    some(other) if other.seed == seed and other.earlier == earlier => copy other.round.puzzle
+    else => next_puzzle(earlier, seed)
+  }
+
+  var progress = Progress { earlier, seed, round: try Round.resume(puzzle, docket.work) }
+  progress.has_hint = docket.has_hint and progress.round.phase != :searching
+  progress.is_closed = docket.is_closed and progress.is_day_over()
+  if progress.saved() == saved { progress } else { none }
+}
+
+// Takes up the saved job as the page opens, or else deals one and saves that. A seed that the
+// address asked for takes the place of a job that isn't begun.
+pub fn Progress.open(edit saved: Saved, seed: Int, is_asked_for: Bool) -> Progress {
+  if is_asked_for and saved.in_hand is some(docket) and not docket.work.is_begun() {
+    saved.in_hand = none
+  }
+
+  now = resume(saved, none) else Progress(Logbook { jobs: saved.jobs }, seed)
+  saved = now.saved()
+  now
+}
+
+// Catches a tab up with what's saved, and makes its move there. The tab may have missed what others
+// did, so a move that was meant for another job is dropped.
+pub fn Progress.play(self, edit saved: Saved, move: Move?, seed: Int) -> Progress {
+  var now = resume(saved, self) else Progress(Logbook { jobs: saved.jobs }, seed)
+  if move is some(made) and now.is_same_job(self) { now.make(made, seed) }
+  saved = now.saved()
+  now
+}
+
+pub fn Progress.is_same_job(self, other: Progress) -> Bool {
+  @seed == other.seed and @earlier == other.earlier
 }

@@ -1,4 +1,6 @@
+import json
 import ./logbook { Job }
+import ./round { Work }
 
 const spotted = Job { kind: :tilt, size: 8, was_noticed: true, was_seamless: true }
 
@@ -34,4 +36,86 @@ test "the way from a day's last job to the next day is through its certificate" 
   book = progress.book()
   progress.make(:next_job, 9)
   expect progress == Progress(book, 9)
+}
+
+fn reopen(take saved: Saved, seed: Int, is_asked_for: Bool = false) -> Progress {
+  progress = Progress.open(edit saved, seed, is_asked_for)
+  expect saved == progress.saved()
+  progress
+}
+
+test "an address's seed takes the place of just a job that isn't begun" {
+  fresh = after(0, [])
+  expect reopen(fresh.saved(), 11) == fresh
+  expect reopen(fresh.saved(), 11, is_asked_for: true) == Progress(Logbook {}, 11)
+  begun = after(0, [each(Move.pick(0), :pick(12), :give_up)])
+  expect reopen(begun.saved(), 11, is_asked_for: true) == begun
+}
+
+test "a job comes back from the largest seed that an address can give, and the smallest" {
+  progress = Progress(Logbook {}, each(Int.max_value(), Int.min_value()))
+  back = saved.read(json.encode(progress.saved())) else panic("it was just written")
+  expect reopen(back, 9) == progress
+}
+
+test "a job that real play couldn't have saved gives way to a fresh one, and the logbook is kept" {
+  Saved { jobs, in_hand } = after(3, [:give_up, :melt]).saved()
+  real = in_hand else panic("a job is always saved")
+  untouched = Work { cleared: [], finding: none, dials: [0; 5], is_melted: false }
+  docket = each(
+    // The logbook doesn't end with this job.
+    Docket { ..real, number: 2 },
+    Docket { ..real, number: 4 },
+    Docket { ..real, number: 5 },
+    Docket { ..real, work: Work { ..real.work, finding: :first_pick } },
+    // It's in the logbook already, and could be melted again.
+    Docket { ..real, work: Work { ..real.work, is_melted: false } },
+    // A certificate comes after the twelfth job, and a hint after the search.
+    Docket { ..real, is_closed: true },
+    Docket { ..real, number: 4, work: untouched, has_hint: true },
+    Docket { ..real, number: 4, work: Work { ..untouched, cleared: [13] } },
+  )
+
+  expect reopen(Saved { jobs, in_hand: docket }, 5) == Progress(Logbook { jobs }, 5)
+}
+
+// A pick is counted from the faulty set, so that small numbers often find it.
+type Step = pick(after: u8) | make(Move) | finish_stage | hear | reload
+type Steps = List<(Bool, Step)> where it.size <= 40
+
+fn move_for(step: Step, seen: Progress) -> Move? {
+  match step {
+    :pick(after) => :pick((seen.round.puzzle.culprit + Int(after)) % 13)
+    :make(:turn(knob, clicks)) => :turn(knob, clicks % 20)
+    :make(move) => move
+    :finish_stage => match seen.round.phase {
+      :searching => :give_up
+      :tuning => :melt
+      :revealed => if seen.is_day_over() and not seen.is_closed { :close_shop } else { :next_job }
+    }
+    else => none
+  }
+}
+
+test "tabs that miss each other's moves play as one player would, who never saves" (steps: Steps) {
+  set_time_limit(120s)
+  var player = after(10, [])
+  var tabs = [copy player, copy player], text = json.encode(player.saved())
+  for (is_second, step) in steps {
+    tab = if is_second { 1 } else { 0 }
+    move = move_for(step, tabs[tab])
+    if move is some(made) and tabs[tab].round.puzzle == player.round.puzzle {
+      player.make(made, tab)
+    }
+
+    var stored = saved.read(text) else panic("it was just written")
+    tabs[tab] = if step is :reload {
+      Progress.open(edit stored, tab, false)
+    } else {
+      tabs[tab].play(edit stored, move, tab)
+    }
+
+    expect tabs[tab] == player and stored.jobs == player.book().jobs
+    text = json.encode(stored)
+  }
 }
