@@ -7,10 +7,9 @@ import ./scorecard { Certificate, Scorecard }
 import ./shop_window { ShopWindow }
 import ./sound
 
-// No handler starts over without asking, and only these three save anything. That a melt only adds
-// to the logbook is left to the tests.
+// No handler starts over without asking, and only these four save anything.
 claim before game.start_over() { dialog.confirm returned true }
-claim never uses Storage.set except [game.melt, game.start_over, sound.toggle]
+claim never uses Storage.set except [game.save_opening, game.play, game.start_over, sound.toggle]
 
 view Page() {
   <main class="dark">

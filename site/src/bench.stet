@@ -39,12 +39,11 @@ table headline(finding: Finding) -> Str {
 }
 
 view Tuning(finding: Finding) {
-  var shows_hint = false
   live needed = game.round.puzzle.fault.knob
 
   <h2 tabindex="-1" autofocus>{headline(finding)}</h2>
   <p role="status">
-    if @shows_hint {
+    if game.has_hint {
       "The manual says to turn {@needed.label}, and to leave the others at 0."
     } else {
       "One knob is out by a few clicks. Turn it until the lines run true through the frames."
@@ -55,13 +54,13 @@ view Tuning(finding: Finding) {
       <RotaryKnob
         label={knob.label}
         dial={game.round.dial(knob)}
-        is_lit={@shows_hint and knob == @needed}
+        is_lit={game.has_hint and knob == @needed}
         on.turn={game.turn(knob, value)}
       />
     }
     <div class="tools">
       <button class="small" on.click={game.center_knobs()}>"All to 0"</button>
-      <button class="small" on.click={@shows_hint = true}>"Hint"</button>
+      <button class="small" on.click={game.ask_for_hint()}>"Hint"</button>
     </div>
   </div>
   <button class="primary" on.click={game.melt()}>"Melt the frames"</button>

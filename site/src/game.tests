@@ -3,7 +3,7 @@
 import random
 import test_tabs { BrowserTab, css }
 import ./helpers { heading, open_shop, set_label, usual_seed }
-import ./rules/puzzle { Puzzle }
+import ./rules/puzzle { Puzzle, next_puzzle }
 
 with test_tabs
 

@@ -21,6 +21,7 @@ test "a fault that's spotted goes on the scorecard, and stays until the player s
   expect tab.name_of(css(".lamps [role=img]")) == "Job 1: 30 px, spotted, seam left"
 
   tab.reload()
+  tab.click("Next job")
   tab.click("Start over")
   tab.press("escape")
   expect smallest(tab) == "30 px, none yet, none yet, none yet"
@@ -76,7 +77,7 @@ test "each job is saved once, as it went, and the next is dealt from the logbook
     tab.click("Melt the frames")
     (kind, size) = (puzzle.fault.knob.kind, puzzle.fault.size())
     book.jobs.push(Job { kind, size, was_noticed, was_seamless })
-    expect tab.stored(:local, "logbook") == some(json.encode(book))
+    expect json.try_decode<Logbook>(tab.stored(:local, "logbook") else "") == some(book)
     tab.click("Next job")
   }
 
@@ -111,31 +112,32 @@ test "the twelfth job ends a day, whose certificate counts only that day's jobs"
   expect tab.texts(css(".certificate p"))
     == ["Today you spotted 4 of 12 faults at the first pick, and made 7 seamless repairs."]
   expect tab.texts(css(".certificate td")).join("|")
-    == "Position|none yet|0 of 1|Scale|none yet|0 of 0|Tilt|3.2°|12 of 12|Timing|400 ms|4 of 11"
+    == "Position|none yet|0 of 0|Scale|none yet|0 of 1|Tilt|3.2°|12 of 12|Timing|400 ms|4 of 11"
   tab.click("Open up tomorrow")
   expect progress(tab) == "Day 3, job 1 of 12" and heading(tab) == "Which set is wrong?"
 }
 
 test "two tabs share the logbook, and one carries on after the other wipes it" {
+  set_time_limit(120s)
   (first, second) = (open_shop(), open_shop())
-  for tab in [first, second] { tab.click("Show me which") }
-  for tab in [first, second] { tab.click("Melt the frames") }
+  for step in ["Show me which", "Melt the frames", "Next job"] { first.click(step) }
+  for step in ["Show me which", "Melt the frames"] { second.click(step) }
   expect first.count(css(".lamps [role=img]")) == 2
   second.click("Start over")
   second.click("Wipe it")
-  first.click("Next job")
-  expect progress(first) == "Day 1, job 1 of 12"
+  first.click("Set 13")
+  expect progress(first) == "Day 1, job 1 of 12" and heading(first) == "Well spotted!"
 }
 
-test "a certificate stays on its own day when another tab starts on the next" {
+test "a certificate is open in every tab, until one of them starts on the next day" {
   set_time_limit(120s)
   jobs = List.filled(11, Job { kind: :tilt, size: 8, was_noticed: true, was_seamless: true })
   (first, second) = (open_shop(book: Logbook { jobs }), open_shop())
   for step in ["Show me which", "Melt the frames", "Close the shop"] { first.click(step) }
-  for step in ["Show me which", "Melt the frames"] { second.click(step) }
-  expect progress(second) == "Day 2, job 1 of 12"
-  expect first.texts(css(".certificate p"))
+  expect second.texts(css(".certificate p"))
     == ["Today you spotted 11 of 12 faults at the first pick, and made 11 seamless repairs."]
+  second.press("escape")
+  expect progress(first) == "Day 2, job 1 of 12" and first.count(css(".certificate")) == 0
 }
 
 // The nth job is spotted if it's on day 1, and so no other day has the same certificate.
@@ -147,34 +149,19 @@ fn book_of(size: Size) -> Logbook {
   }
 }
 
-test "a finished job keeps its number and its day, however many jobs other tabs go on to do" {
-  set_time_limit(120s)
-  number = each(0, 10, 11, 12, 23)
-  tab = open_shop(book: book_of(number))
-  for step in ["Show me which", "Melt the frames"] { tab.click(step) }
-  for size in number + 1..=number + 14 {
-    tab.store(:local, "logbook", json.encode(book_of(size)))
-    lamps = min(size - number / 12 * 12, 12)
-    expect progress(tab) == "Day {number / 12 + 1}, job {number % 12 + 1} of 12"
-    expect tab.count(css(".lamps [role=img]")) == lamps
-    expect tab.count(css(".lamps .noticed")) == (if number < 12 { lamps } else { 0 })
-    expect tab.texts(css(".bench .primary"))
-      == [if lamps == 12 { "Close the shop" } else { "Next job" }]
-  }
-}
-
-test "a certificate is only shown for twelve jobs, whatever another tab leaves of the logbook" {
+// A tab that's been open since before jobs were kept saves a logbook in this way.
+test "a logbook that another tab saves with no job in hand gets its next job, on the right day" {
   set_time_limit(120s)
   tab = open_shop(book: book_of(11))
   for step in ["Show me which", "Melt the frames", "Close the shop"] { tab.click(step) }
+  expect tab.count(css(".certificate .noticed")) == 11
   for size in reverse 0..=25 {
     tab.store(:local, "logbook", json.encode(book_of(size)))
-    expect tab.count(css(".certificate")) == (if size >= 12 { 1 } else { 0 })
-    expect tab.count(css(".certificate .noticed")) == (if size >= 12 { 12 } else { 0 })
+    expect progress(tab) == "Day {size / 12 + 1}, job {size % 12 + 1} of 12"
+    expect tab.count(css(".lamps [role=img]")) == size % 12
+    expect tab.count(css(".lamps .noticed")) == (if size < 12 { size } else { 0 })
+    expect heading(tab) == "Which set is wrong?" and tab.count(css(".certificate")) == 0
   }
-
-  tab.click("Next job")
-  expect progress(tab) == "Day 1, job 1 of 12"
 }
 
 test "the keyboard can bring up a lamp's tip, which alone gives that job's size" {

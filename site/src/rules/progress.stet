@@ -90,16 +90,12 @@ fn resume(saved: Saved, known: read Progress?) -> Progress? {
   if progress.saved() == saved { progress } else { none }
 }
 
-// Takes up the saved job as the page opens, or else deals one and saves that. A seed that the
-// address asked for takes the place of a job that isn't begun.
-pub fn Progress.open(edit saved: Saved, seed: Int, is_asked_for: Bool) -> Progress {
-  if is_asked_for and saved.in_hand is some(docket) and not docket.work.is_begun() {
-    saved.in_hand = none
-  }
-
-  now = resume(saved, none) else Progress(Logbook { jobs: saved.jobs }, seed)
-  saved = now.saved()
-  now
+// Takes up the saved job as the page opens, or else deals one. A seed that the address asked for
+// takes the place of a job that isn't begun.
+pub fn Progress.open(saved: Saved, seed: Int, is_asked_for: Bool) -> Progress {
+  is_begun = saved.in_hand is some(docket) and docket.work.is_begun()
+  kept = if is_asked_for and not is_begun { none } else { resume(saved, none) }
+  kept else Progress(Logbook { jobs: saved.jobs }, seed)
 }
 
 // Catches a tab up with what's saved, and makes its move there. The tab may have missed what others

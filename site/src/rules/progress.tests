@@ -38,24 +38,18 @@ test "the way from a day's last job to the next day is through its certificate" 
   expect progress == Progress(book, 9)
 }
 
-fn reopen(take saved: Saved, seed: Int, is_asked_for: Bool = false) -> Progress {
-  progress = Progress.open(edit saved, seed, is_asked_for)
-  expect saved == progress.saved()
-  progress
-}
-
 test "an address's seed takes the place of just a job that isn't begun" {
   fresh = after(0, [])
-  expect reopen(fresh.saved(), 11) == fresh
-  expect reopen(fresh.saved(), 11, is_asked_for: true) == Progress(Logbook {}, 11)
+  expect Progress.open(fresh.saved(), 11, false) == fresh
+  expect Progress.open(fresh.saved(), 11, true) == Progress(Logbook {}, 11)
   begun = after(0, [each(Move.pick(0), :pick(12), :give_up)])
-  expect reopen(begun.saved(), 11, is_asked_for: true) == begun
+  expect Progress.open(begun.saved(), 11, true) == begun
 }
 
 test "a job comes back from the largest seed that an address can give, and the smallest" {
   progress = Progress(Logbook {}, each(Int.max_value(), Int.min_value()))
   back = saved.read(json.encode(progress.saved())) else panic("it was just written")
-  expect reopen(back, 9) == progress
+  expect Progress.open(back, 9, false) == progress
 }
 
 test "a job that real play couldn't have saved gives way to a fresh one, and the logbook is kept" {
@@ -76,7 +70,7 @@ test "a job that real play couldn't have saved gives way to a fresh one, and the
     Docket { ..real, number: 4, work: Work { ..untouched, cleared: [13] } },
   )
 
-  expect reopen(Saved { jobs, in_hand: docket }, 5) == Progress(Logbook { jobs }, 5)
+  expect Progress.open(Saved { jobs, in_hand: docket }, 5, false) == Progress(Logbook { jobs }, 5)
 }
 
 // A pick is counted from the faulty set, so that small numbers often find it.
@@ -110,7 +104,7 @@ test "tabs that miss each other's moves play as one player would, who never save
 
     var stored = saved.read(text) else panic("it was just written")
     tabs[tab] = if step is :reload {
-      Progress.open(edit stored, tab, false)
+      Progress.open(stored, tab, false)
     } else {
       tabs[tab].play(edit stored, move, tab)
     }
