@@ -1,8 +1,9 @@
 // The job in hand, through reloads and across tabs. Seed 9's first puzzle has Set 13 30 px too
 // high.
+import json
 import random
 import test_tabs { BrowserTab, css }
-import ./helpers { heading, open_shop, set_label, usual_seed }
+import ./helpers { first_puzzle, heading, open_shop, set_label, usual_seed }
 import ./rules/puzzle { Puzzle, next_puzzle }
 
 with test_tabs
@@ -12,6 +13,25 @@ fn progress(tab: BrowserTab) -> Text { tab.texts(css(".progress")).join("") }
 fn position(tab: BrowserTab) -> List<Text> { tab.texts(css(".scorecard td"))[1..3] }
 
 fn knobs(tab: BrowserTab) -> Text { tab.texts(css(".dial text")).join(" ") }
+
+fn lamps(tab: BrowserTab) -> Int { tab.count(css(".lamps [role=img]")) }
+
+fn stored_text(tab: BrowserTab) -> Text { tab.stored(:local, "logbook") else "" }
+
+fn stored_job(tab: BrowserTab) -> Progress {
+  Progress.open(saved.read(stored_text(tab)) else panic("nothing is saved"), 0, false)
+}
+
+// Whether the sets' buttons stand where this puzzle's cabinets do.
+fn has_heap_of(tab: BrowserTab, puzzle: Puzzle) -> Bool {
+  frame = tab.bounding_box(css("canvas"))
+  lefts = tab.bounding_boxes(css(".set")).map(box => (box.x - frame.x) * 1080.0 / frame.width)
+  for i, set in puzzle.sets {
+    if not lefts[i].is_near(set.cabinet.left, 1.0) { return false }
+  }
+
+  true
+}
 
 fn click_all(tab: BrowserTab, labels: [Str]) {
   for label in labels { tab.click(label) }
@@ -59,7 +79,7 @@ test "a spot, a hint, the knobs and the verdict all outlast a reload" {
   expect heading(tab) == "There's still a seam"
   expect tab.texts(css(".reading[aria-pressed=true] > *"))
     == ["Your repair", "20 px too high", "6.0% too large"]
-  expect progress(tab) == "Day 1, job 1 of 12" and tab.count(css(".lamps [role=img]")) == 1
+  expect progress(tab) == "Day 1, job 1 of 12" and lamps(tab) == 1
   expect position(tab) == ["30 px", "1 of 1"]
 }
 
@@ -76,6 +96,135 @@ test "a day's certificate can be opened after a reload, and stays open until tom
   tab.click("Open up tomorrow")
   tab.reload()
   expect progress(tab) == "Day 2, job 1 of 12" and tab.count(css(".certificate")) == 0
+}
+
+test "a job that was dealt at random and never touched comes back, even in a new tab" {
+  set_time_limit(120s)
+  tab = open_shop(seed: none)
+  puzzle = stored_job(tab).round.puzzle
+  expect has_heap_of(tab, puzzle)
+  tab.reload()
+  expect has_heap_of(tab, puzzle)
+  tab.close()
+
+  later = open_shop(seed: none)
+  expect has_heap_of(later, puzzle)
+  click_all(later, [set_label(puzzle), "Melt the frames"])
+  expect later.texts(css(".reading span"))[0]
+    == puzzle.fault.knob.describe(puzzle.fault.clicks * puzzle.fault.step)
+  expect later.count(css(".lamps .noticed")) == 1
+}
+
+test "two tabs play one job, and each pauses by itself" {
+  set_time_limit(120s)
+  tabs = [open_shop(), open_shop()]
+  tabs[0].click("Set 1")
+  expect tabs[1].is_visible("Set 1, tested OK")
+  tabs[1].click("Set 13")
+  for tab in tabs { expect heading(tab) == "That's the one" }
+  tabs[0].click("Melt the frames")
+  for tab in tabs {
+    expect heading(tab) == "There's still a seam" and lamps(tab) == 1
+    expect position(tab) == ["none yet", "0 of 1"]
+  }
+
+  tabs[1].click("Next job")
+  missed = Job { kind: :position, size: 30, was_noticed: false, was_seamless: false }
+  second = next_puzzle(Logbook { jobs: [missed] }, usual_seed)
+  for tab in tabs {
+    expect progress(tab) == "Day 1, job 2 of 12" and has_heap_of(tab, second)
+  }
+
+  tabs[0].click("Play")
+  expect tabs[0].is_visible("Pause") and tabs[1].is_visible("Play")
+}
+
+test "an address's seed replaces a job until it's begun, and then deals only the later ones" {
+  set_time_limit(120s)
+  tab = open_shop(seed: none)
+  expect not has_heap_of(tab, first_puzzle())
+  tab.visit("/?seed=9")
+  expect has_heap_of(tab, first_puzzle())
+  tab.click("Set 1")
+  tab.visit("/?seed=11")
+  expect has_heap_of(tab, first_puzzle()) and tab.is_visible("Set 1, tested OK")
+  tab.click("Set 13")
+  expect heading(tab) == "That's the one"
+  click_all(tab, ["Melt the frames", "Next job"])
+  expect has_heap_of(tab, next_puzzle(stored_job(tab).earlier, 11))
+}
+
+test "a tab follows the job that another's address deals, and deals the next by its own" {
+  set_time_limit(120s)
+  (first, second) = (open_shop(seed: 11), open_shop())
+  for tab in [first, second] { expect has_heap_of(tab, first_puzzle()) }
+  click_all(first, ["Set 13", "Melt the frames", "Next job"])
+  expect has_heap_of(second, next_puzzle(stored_job(first).earlier, 11))
+}
+
+test "a damaged job gives way to a fresh one, and the scorecard is kept" {
+  set_time_limit(120s)
+  (whole, damaged) =
+    each((`"is_closed":false}}`, `"is_clo`), (`"is_melted":false`, `"is_melted":true`))
+  tab = open_old_scorecard(3)
+  tab.click("Show me which")
+  (text, figures) = (stored_text(tab), tab.texts(css(".scorecard td")))
+  expect text.contains(whole) and figures.has("3 of 3")
+  tab.store(:local, "logbook", text.replace(whole, damaged), is_heard: false)
+  tab.reload()
+  expect progress(tab) == "Day 1, job 4 of 12" and heading(tab) == "Which set is wrong?"
+  expect lamps(tab) == 3 and tab.texts(css(".scorecard td")) == figures
+}
+
+test "starting over drops the job in hand too" {
+  set_time_limit(120s)
+  tab = open_shop()
+  click_all(tab, ["Set 1", "Set 13", "Melt the frames", "Next job", "Show me which"])
+  click_all(tab, ["Start over", "Wipe it"])
+  tab.reload()
+  expect progress(tab) == "Day 1, job 1 of 12" and heading(tab) == "Which set is wrong?"
+  expect tab.count(css(".sticker")) == 0 and lamps(tab) == 0
+}
+
+test "where the browser can't save, the game still plays" {
+  set_time_limit(120s)
+  tab = open_shop()
+  tab.store(:local, "logbook", none, is_heard: false)
+  tab.set_storage_full(true)
+  tab.reload()
+  click_all(tab, ["Dismiss", "Set 13", "Turn Vertical down", "Melt the frames", "Next job"])
+  tab.click("Show me which")
+  expect progress(tab) == "Day 1, job 2 of 12" and heading(tab) == "It's the marked set"
+  expect position(tab) == ["30 px", "1 of 1"] and stored_text(tab) == ""
+}
+
+// Makes moves in another tab, which this one doesn't hear of, as when it's frozen.
+fn miss(tab: BrowserTab, moves: [Move]) {
+  var other = stored_job(tab)
+  for move in moves { other.make(move, usual_seed) }
+  tab.store(:local, "logbook", json.encode(other.saved()), is_heard: false)
+}
+
+test "a tab that missed another's moves can't rescore a job, log it twice or skip the next" {
+  set_time_limit(120s)
+  tab = open_shop()
+  miss(tab, [:pick(0)])
+  tab.click("Set 13")
+  expect heading(tab) == "That's the one"
+
+  miss(tab, [:melt])
+  tab.click("Melt the frames")
+  expect lamps(tab) == 1 and position(tab) == ["none yet", "0 of 1"]
+
+  miss(tab, [:next_job, :give_up, :melt])
+  tab.click("Next job")
+  expect progress(tab) == "Day 1, job 2 of 12" and lamps(tab) == 2
+
+  // This pick was made on job 3, so it isn't job 4's first.
+  tab.click("Next job")
+  miss(tab, [:give_up, :melt, :next_job])
+  tab.click("Set 1")
+  expect progress(tab) == "Day 1, job 4 of 12" and not stored_job(tab).round.work().is_begun()
 }
 
 // The presses of a day's last job, drawn at random, and the first press of the next day.

@@ -11,7 +11,7 @@ pub fn first_puzzle() -> Puzzle { puzzle.next_puzzle(Logbook {}, usual_seed) }
 // For someone who prefers stillness, the film waits on its first picture.
 pub fn open_shop(
   is_still: Bool = true,
-  seed: Int = usual_seed,
+  seed: Int? = usual_seed,
   book: Logbook? = none,
   browser: Str = "tab",
 ) -> BrowserTab {
@@ -19,7 +19,7 @@ pub fn open_shop(
   if book is some(saved) { tab.store(:local, "logbook", json.encode(saved)) }
   tab.set_frame_rate(5)
   tab.set_reduced_motion(is_still)
-  tab.visit("/?seed={seed}")
+  tab.visit(seed.map(number => "/?seed={number}") else "/")
   tab
 }
 

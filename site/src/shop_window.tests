@@ -305,6 +305,35 @@ test "a late set stays late as the film plays, and the next job starts on its ow
   expect some_pixels(tab) == carried_on
 }
 
+test "a melted job comes back with its frames gone, and its seam as it was left" {
+  set_time_limit(120s)
+  (tab, puzzle) = (open_shop(), first_puzzle())
+  (cabinet, picture) = (puzzle.sets[puzzle.culprit].cabinet, puzzle.channel.picture(puzzle.opening))
+  tab.click(set_label(puzzle))
+  repair(tab, puzzle, short: 2)
+  tab.click("Melt the frames")
+  tab.reload()
+  wait(500ms)
+  expect shows(tab, cabinet, picture, point => point + Point(0, 20))
+}
+
+test "a paused tab that follows another to a new job shows its frames, and its first picture" {
+  set_time_limit(120s)
+  (tab, other) = (open_shop(), open_shop(seed: 120))
+  puzzle = next_puzzle(Logbook {}, 120)
+  wait(500ms)
+  expect_just_the_culprit_is_out(tab, puzzle, puzzle.opening)
+
+  // Starting over deals the same puzzle again.
+  framed = some_pixels(tab)
+  for step in ["Show me which", "Melt the frames"] { other.click(step) }
+  wait(500ms)
+  expect some_pixels(tab) != framed
+  for step in ["Start over", "Wipe it"] { other.click(step) }
+  wait(500ms)
+  expect some_pixels(tab) == framed
+}
+
 fn witnesses_at(puzzle: Puzzle, seconds: F64) -> Int {
   witnesses(puzzle.sets, puzzle.channel, puzzle.culprit, puzzle.fault.knob, seconds).size
 }
