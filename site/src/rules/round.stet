@@ -25,12 +25,32 @@ pub type Round {
   // The faulty set never gets a sticker, and the search never outlasts the third wrong pick.
   claim not @cleared.has(@puzzle.culprit)
   claim if @phase == :searching { @cleared.size < 3 }
+  claim if @finding == some(:later_pick) { 1 <= @cleared.size < 3 }
+  claim @cleared.size <= 3
+  claim every later in 0..@cleared.size {
+    every earlier in 0..later { @cleared[earlier] != @cleared[later] }
+  }
 
 // What the player has done to a puzzle. This is saved, so it may come back saying anything.
 pub data Work { cleared: List<Int>, finding: Finding?, dials: [Dial; 5], is_melted: Bool }
 
 // A job is begun by its first pick, or by asking to be shown.
 pub fn Work.is_begun(self) -> Bool { not @cleared.is_empty() or @finding is not none }
+
+// Whether a player could have done this to the puzzle.
+spec fn Work.is_real(self, puzzle: Puzzle) -> Bool {
+  (every i, set in @cleared {
+    puzzle.has_set(set)
+      and set != puzzle.culprit
+      and (every before in 0..i { @cleared[before] != set })
+  })
+    and match @finding {
+      none => @cleared.size < 3 and not @is_melted and (every knob: Knob { @dials[Int(knob)] == 0 })
+      some(:first_pick) => @cleared.is_empty()
+      some(:later_pick) => 1 <= @cleared.size < 3
+      some(:pointed_out) => @cleared.size <= 3
+    }
+}
 
 pub fn Round.new(take puzzle: Puzzle) -> Round {
   claim result.phase == :searching and result.cleared.is_empty()
@@ -45,11 +65,27 @@ pub fn Round.work(self) -> Work {
 
 // Plays the work again on a fresh round. If that doesn't lead to the same work, no player did it.
 pub fn Round.resume(take puzzle: Puzzle, work: Work) -> Round? {
+  spec is_real = work.is_real(old puzzle)
+  claim (result is not none) == is_real
   claim if result is some(round) { identical(round.puzzle, old puzzle) and round.work() == work }
+  claim if result is some(round) {
+    every set in round.cleared { round.puzzle.has_set(set) }
+  }
 
   if not work.cleared.all(set => puzzle.has_set(set)) { return none }
   var round = Round(puzzle)
-  for set in work.cleared { round.pick(set) }
+  for i, set in work.cleared {
+    invariant if is_real {
+      round.cleared == work.cleared[..i]
+        and round.has_centered_knobs()
+        and round.finding == (if i == 3 { some(Finding.pointed_out) } else { none })
+    }
+
+    invariant round.phase != :revealed
+
+    round.pick(set)
+  }
+
   match work.finding {
     some(:first_pick) | some(:later_pick) => round.pick(round.puzzle.culprit)
     some(:pointed_out) => round.give_up()
