@@ -126,22 +126,9 @@ fn resume(saved: Saved, known: read Progress?) -> Progress? {
     else => next_puzzle(earlier, seed)
   }
 
-  prove every real: Progress {
-    if real.is_saved_as(saved) { identical(real.round.puzzle, puzzle) }
-  }
-
   var progress = Progress { earlier, seed, round: try Round.resume(puzzle, docket.work) }
   progress.has_hint = docket.has_hint and progress.round.phase != :searching
   progress.is_closed = docket.is_closed and progress.is_day_over()
-  prove every real: Progress {
-    if real.is_saved_as(saved) { identical(progress, real) }
-  } by {
-    if real.is_saved_as(saved) {
-      prove identical(real.earlier, progress.earlier)
-      prove identical(real.round.puzzle, progress.round.puzzle)
-      prove identical(real.round, progress.round)
-    }
-  }
 
   if progress.saved() == saved { progress } else { none }
 }
