@@ -11,6 +11,9 @@ import ./sound
 claim before game.start_over() { dialog.confirm returned true }
 claim never uses Storage.set except [game.save_opening, game.play, game.start_over, sound.toggle]
 
+// Only this tab's own moves make a sound, so coming back to a job makes none.
+claim never uses sound.play except [game.pick, game.turn, game.melt]
+
 view Page() {
   <main class="dark">
     <header>
