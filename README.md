@@ -8,7 +8,11 @@ One film plays across a heap of thirteen televisions, and one set is a little sh
 
 The scorecard keeps the smallest fault of each kind that you've noticed, which means that you picked its set first. Each kind's faults shrink as you notice them and grow when you miss. A day is twelve jobs, on four channels. Sizes in px are in a picture 1,080 wide, whatever your screen's size.
 
-Finished jobs are saved in the browser, and a reload deals an unfinished one afresh. An address such as `/?seed=9` repeats its puzzles. If your device asks for reduced motion, the film starts paused.
+The browser keeps the scorecard and one job in hand, until you move on from that job or start over. A reload brings it back at the same stage, and every tab shows it. Each tab has its own pause, and its own flip between the repair and the fault. Where the browser can't save, the page says so, and the game plays on until it's reloaded.
+
+An address such as `/?seed=9` repeats its puzzles. Opening or reloading it replaces a job that isn't *begun*, which a job is by its first pick or by "Show me which". Later jobs are dealt by the address of the tab that moves on.
+
+If your device asks for reduced motion, the film starts paused.
 
 It's written in Stet, whose pages are experimental. This one has only been tried in Chromium.
 
@@ -42,19 +46,31 @@ The first three hold because the evidence is checked on every deal, which tries 
 
 **Each job follows the logbook.** It's proved that the channels take turns, and that a puzzle's fault is of a kind that has come up least, at the size worked out for that kind. Working out that size is only tested: it goes two sizes down after a fault is noticed, and one up after a miss.
 
-**The scorecard is honest.** It's proved that a round gives one line for the logbook, with its fault's kind, the size of the error that you were searching for, and whether your repair was seamless. The line says noticed only if your first pick was right. It's also proved that the figure worked out for each kind is the smallest of those logged as noticed, and that Start over wipes nothing until you've said yes. Saving that line and showing those figures are only tested.
+**A job comes back as it was left.** What's saved is its seed and what you've done to it, and the puzzle is dealt again from those, so it keeps every rule above. It's proved that:
 
-The proofs are about calls that return, and say nothing of what's drawn. The one about Start over relies on Stet's experimental model of a page. These are only tested:
+- Any job that was saved in play comes back just as it was, unless the address has a seed and the job isn't begun.
+- A saved job is taken up only if doing its work again on a fresh deal gives just what was saved. Otherwise a fresh one is dealt, and the logbook is kept.
+- However much a tab has missed, its move does what it would in the tab that saved last. A move that was meant for another job does nothing.
+- Only a pick, a turn or a melt makes a sound.
+
+A browser has no lock on its storage, so of two moves that two tabs make within a few milliseconds, one may be lost.
+
+**No reload and no other tab changes a score.** It's proved that the move that begins a job settles whether it's spotted, that only a melt adds to the logbook, by that job's one line, and that no move or reload takes a line off.
+
+**The scorecard is honest.** It's proved that a round gives one line for the logbook, with its fault's kind, the size of the error that you were searching for, and whether your repair was seamless. The line says noticed only if your first pick was right. It's also proved that the figure worked out for each kind is the smallest of those logged as noticed, and that Start over wipes nothing until you've said yes. Showing those figures is only tested.
+
+The proofs are about calls that return, and say nothing of what's drawn. Those about Start over and sound rely on Stet's experimental model of a page. These are only tested:
 
 - The painting. Pixels are read back and compared with the film's shapes, for each knob's fault on each channel, before and after its cure. On a few puzzles, they're also read while the film plays, on the next job and after the melt. The smallest faults are only checked to change some pixels.
 - That the page deals from the saved logbook, starts each film on its opening picture, and rests it on the one that's chosen for a pause.
-- That a finished job keeps its number and its day while other tabs add to the logbook.
+- That the page saves each move, hears other tabs, and wipes the job in hand with the scorecard.
+- Writing and reading the saved text, which includes opening a scorecard that has no job with it, and keeping one whose job is damaged.
 - The controls, the words, the ranks and the stacking of the heap.
 
 No test listens to the sounds, or says that a person can see the smallest faults.
 
 ## The code
 
-In site/src, rules/ has the rules and their claims, channels/ has the films as lists of shapes, and paint/ puts them on the canvas. game.stet has the state, and the files beside it have the views.
+In site/src, rules/ has the rules and their claims, with the job in hand in progress.stet, channels/ has the films as lists of shapes, and paint/ puts them on the canvas. game.stet has the state and saves it, and the files beside it have the views.
 
 The page uses Stet's look, icons, data table, dialogs and tooltips. It leaves out widgets/shortcuts, since its only keys belong to the focused knob, and widgets/toasts, since its messages belong on the bench and mustn't cover the picture. The knobs are written by hand, as no part turns.
