@@ -23,13 +23,6 @@ It's written in Stet, whose pages are experimental. This one has only been tried
 
 ## The rules that it keeps
 
-These questions are open:
-
-- **Is "always evidence" meant of every instant?** It's taken to mean every round, and every paused picture. While the film plays, about one deal in eight has a brief lapse, and a lone witness has been seen to last nearly 3 s. Asking for two at every moment that's examined would leave about two sets of a heap that could be faulty, where there are now about six.
-- **Should the smallest faults be visible?** The evidence doesn't depend on a fault's size. At the smallest, a witness's outline may break by just 0.2 px, and about two in five zooms and tilts open with none that breaks by a whole pixel. The sizes could stop sooner, but a sharp eye might then find no limit.
-- **Is one right pick enough to have noticed a fault?** A lucky guess counts, and stays on the scorecard. Always picking the fourth set is right about one time in six. A size could have to be spotted twice.
-- **Should a job outlast a reload?** Nothing is saved before the melt, so a reload forgets a fault that was spotted, or one that was missed. With `?seed=`, it deals the same puzzle to someone who has seen the answer. A reload after the twelfth melt skips that day's certificate. The round could be saved as it goes.
-
 **Exactly one set is faulty.** It's proved that one set of the heap is faulty while you search, that no other set ever is, and that the faulty one is never marked as tested OK.
 
 **A whole number of clicks restores it perfectly.** It's proved that however the search ends, the knobs are at 0, and at most five clicks of one knob leave no error at all. No other setting counts as seamless, and whole clicks bring any knob back from wherever you've turned it.
@@ -44,7 +37,11 @@ These questions are open:
 
 The first three hold because the evidence is checked on every deal, which tries sets and heaps until one passes, and the fourth because it's checked on every pause. Finding the outlines that make a witness is only tested, and so are which cabinets count as bordering, that a deal ends, and that any other pause skips just to the next moment with two.
 
+So "always evidence" means in every round and on every paused picture. A brief lapse while the film plays is allowed. About one deal in eight has one, and a lone witness has been seen to last nearly 3 s.
+
 **Each job follows the logbook.** It's proved that the channels take turns, and that a puzzle's fault is of a kind that has come up least, at the size worked out for that kind. Working out that size is only tested: it goes two sizes down after a fault is noticed, and one up after a miss.
+
+The smallest sizes are meant to be beyond most eyes, so that everyone finds a limit. The evidence doesn't depend on a fault's size. At the smallest, a witness's outline may break by just 0.2 px, and about two in five zooms and tilts open with none that breaks by a whole pixel.
 
 **A job comes back as it was left.** What's saved is its seed and what you've done to it, and the puzzle is dealt again from those, so it keeps every rule above. It's proved that:
 
@@ -58,6 +55,8 @@ A browser has no lock on its storage, so of two moves that two tabs make within 
 **No reload and no other tab changes a score.** It's proved that the move that begins a job settles whether it's spotted, that only a melt adds to the logbook, by that job's one line, and that no move or reload takes a line off.
 
 **The scorecard is honest.** It's proved that a round gives one line for the logbook, with its fault's kind, the size of the error that you were searching for, and whether your repair was seamless. The line says noticed only if your first pick was right. It's also proved that the figure worked out for each kind is the smallest of those logged as noticed, and that Start over wipes nothing until you've said yes. Showing those figures is only tested.
+
+One right first pick counts as noticing, even if it was luck, and it stays on the scorecard. Always picking the fourth set is right about one time in six.
 
 The proofs are about calls that return, and say nothing of what's drawn. Those about Start over and sound rely on Stet's experimental model of a page. These are only tested:
 
