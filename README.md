@@ -8,7 +8,7 @@ One film plays across a heap of thirteen televisions, and one set is a little sh
 
 The scorecard keeps the smallest fault of each kind that you've noticed, which means that you picked its set first. Each kind's faults shrink as you notice them and grow when you miss. A day is twelve jobs, on four channels. Sizes in px are in a picture 1,080 wide, whatever your screen's size.
 
-The browser keeps the scorecard and one job in hand, until you move on from that job or start over. A reload brings it back at the same stage, and every tab shows it. Each tab has its own pause, and its own flip between the repair and the fault. Where the browser can't save, the page says so, and the game plays on until it's reloaded.
+The browser keeps the scorecard and one job in hand, until you move on from that job or start over. A reload brings it back at the same stage, and every tab shows it. Each tab has its own pause, and its own flip between the repair and the fault. Where the browser can't save, the page says so, and that tab plays on by itself until it's reloaded.
 
 An address such as `/?seed=9` repeats its puzzles. Opening or reloading it replaces a job that isn't *begun*, which a job is by its first pick or by "Show me which". Later jobs are dealt by the address of the tab that moves on.
 
