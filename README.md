@@ -14,6 +14,10 @@ An address such as `/?seed=9` repeats its puzzles. Opening or reloading it repla
 
 If your device asks for reduced motion, the film starts paused.
 
+**Chalk the lines** draws the evidence. Each neighbor that shows up the fault gets one line, which follows an outline from its screen, over the frames, to where that outline ought to run in the faulty one. Chalk moves with the film and not with the knobs, and while the film is paused the bench names those neighbors. On a job, it's offered only after the melt, along with **Put the frames back**. Both switches belong to the tab, and are off for each new puzzle, each change of room and after a reload.
+
+**Practice** is offered at every stage of a job, and on the day's certificate. There you choose the kind of fault, its size and the channel, and those choices last until a reload. Entering, changing a choice or pressing "Another one" deals a new puzzle. It plays like a job, but chalk is offered throughout, and switching it on during the search points out the set. Practice belongs to its tab, and is never scored or saved. With `?seed=`, the same presses give the same practice puzzles, which aren't the shop's. The pause carries between rooms, and each film starts at its opening picture.
+
 It's written in Stet, whose pages are experimental. This one has only been tried in Chromium.
 
     stet run --watch    # serves it at http://127.0.0.1:8080
