@@ -12,6 +12,12 @@
   background: none;
 }
 
+/* The table tints the row under the pointer. With no backgrounds, only the tint's ends would show. */
+.scorecard :global(tr),
+.certificate :global(tr) {
+  --row-background: transparent;
+}
+
 .legend { color: #a9b2c7 }
 
 header,
