@@ -170,6 +170,29 @@ test "the film moves until it's paused, and the frames melt even then" {
   expect melting != paused and some_pixels(tab) != melting
 }
 
+// By now the top tier has all but faded, and the next has sunk away from under it.
+test "midway through the melt, no dark line is left where cabinets met" {
+  set_time_limit(120s)
+  (tab, puzzle) = (open_shop(is_still: false), first_puzzle())
+  for step in ["Pause", set_label(puzzle)] { tab.click(step) }
+  repair(tab, puzzle)
+  tab.click("Melt the frames")
+  wait(2s)
+
+  (picture, scale) = (puzzle.channel.picture(puzzle.opening), canvas_scale(tab))
+  (left, right) = (puzzle.sets[1].cabinet, puzzle.sets[2].cabinet)
+  beneath = List.filled_by(10, i => Point(left.left + 40.0 * F64(i), left.bottom()))
+  between = List.filled_by(6, i => Point(right.left, right.top + 20.0 + 30.0 * F64(i)))
+  places = (beneath + between).filter(at => is_plain(picture, at))
+  expect places.size >= 10
+  for at in places {
+    expect difference(pixel(tab, at, scale), color_at(picture, at)) <= 30
+  }
+
+  // The shop is still there, round the heap.
+  expect difference(pixel(tab, Point(20, 400), scale), color_at(picture, Point(20, 400))) > 60
+}
+
 // A place on a screen whose color says whether that set has the fault.
 data Telltale { at: Point, sound: Color, faulty: Color }
 

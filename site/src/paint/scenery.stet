@@ -6,16 +6,25 @@ import ./brush { Pen }
 import ./cabinet
 import ./shop
 
-pub type Scenery { shop: HTMLCanvasElement, cabinets: HTMLCanvasElement }
+pub type Scenery {
+  shop: HTMLCanvasElement,
+  // The shop without the chinks of wall between the cabinets, which would pass for seams.
+  surround: HTMLCanvasElement,
+  cabinets: HTMLCanvasElement,
+}
 
 // `density` is the number of the device's pixels to one of the window's.
 pub fn Scenery.new(sets: [Television], density: F64) -> Scenery {
   scenery = Scenery {
     shop: document.create_element("canvas"),
+    surround: document.create_element("canvas"),
     cabinets: document.create_element("canvas"),
   }
 
   shop.paint(prepare(scenery.shop, density), sets)
+  cutter = prepare(scenery.surround, density)
+  cutter.draw_image(scenery.shop, 0, 0, window_width, window_height)
+  shop.open_up(cutter, sets)
   pen = prepare(scenery.cabinets, density)
   for set in sets { cabinet.paint(pen, set) }
   scenery
@@ -33,11 +42,16 @@ pub fn prepare(canvas: HTMLCanvasElement, density: F64) -> Pen {
 // As `melted` goes from 0 to 1, the frames run like wax and the shop fades behind them.
 pub fn Scenery.paint(self, pen: Pen, sets: [Television], melted: F64) {
   if melted >= 1.0 { return }
-  pen.global_alpha = 1.0 - ease(melted, 0.45, 1.0)
+
+  // The chinks have gone before the frames sink far enough to bare them.
+  pen.global_alpha = 1.0 - ease(melted, 0.0, 0.15)
   pen.draw_image(@shop, 0, 0, window_width, window_height)
   if melted <= 0.0 {
     pen.draw_image(@cabinets, 0, 0, window_width, window_height)
   } else {
+    pen.global_alpha = 1.0 - ease(melted, 0.45, 1.0)
+    pen.draw_image(@surround, 0, 0, window_width, window_height)
+
     // The top of the tower goes first, and drips over the rest.
     for set in reverse sets {
       start = set.cabinet.top / window_height * 0.25

@@ -1,7 +1,7 @@
 // Paints the shop round the heap, with a hole where each set stands.
 import browser
 import /site/src/rules/geometry { Rect, window_height, window_width }
-import /site/src/rules/heap { Television, shelf_top }
+import /site/src/rules/heap { Television, joints, shelf_top }
 import ./brush { Pen, fill_box, shade_box }
 import ./cabinet { corner_radius }
 import ./props
@@ -20,6 +20,15 @@ pub fn paint(pen: Pen, sets: [Television]) {
   pen.global_composite_operation = :destination_out
   for set in sets {
     fill_box(pen, "black", set.cabinet.inset(1.5), radius: corner_radius(set.model))
+  }
+}
+
+// Cuts away the wall that's left between the holes, so that they become one.
+pub fn open_up(pen: Pen, sets: [Television]) {
+  pen.global_composite_operation = :destination_out
+  for joint in joints(sets) { fill_box(pen, "black", joint.inset(-1)) }
+  for set in sets {
+    fill_box(pen, "black", set.cabinet.inset(-1), radius: corner_radius(set.model))
   }
 }
 

@@ -43,6 +43,28 @@ pub fn are_neighbors(a: Television, b: Television) -> Bool {
   -widest_gap <= min(across, down) <= 0.0 and max(across, down) >= shortest_border
 }
 
+// A box over each place where two cabinets meet, which reaches from the middle of one to the middle
+// of the other. So it takes in their rounded corners, and any gap between them.
+pub fn joints(sets: [Television]) -> List<Rect> {
+  var found = List<Rect>()
+  for i, set in sets {
+    for other in sets[..i] {
+      (a, b) = (set.cabinet, other.cabinet)
+      (across, down) = a.overlap(b)
+      (from, to) = (a.center(), b.center())
+      if across >= -widest_gap and down > 0.0 {
+        (left, top) = (min(from.x, to.x), max(a.top, b.top))
+        found.push(Rect { left, top, width: (to.x - from.x).abs(), height: down })
+      } else if down >= -widest_gap and across > 0.0 {
+        (left, top) = (max(a.left, b.left), min(from.y, to.y))
+        found.push(Rect { left, top, width: across, height: (to.y - from.y).abs() })
+      }
+    }
+  }
+
+  found
+}
+
 // Builds three tiers, each narrower than the one that it stands on. The sets are in reading order.
 pub fn stack(edit rng: Rng) -> List<Television> {
   low = Tier.on(edit rng, shelf_top, rng.between(980, 1010), rng.between(256, 276))

@@ -1,4 +1,4 @@
-import ./geometry { window_height }
+import ./geometry { Point, window_height }
 
 fn heap_from(seed: Int) -> List<Television> {
   var rng = random.new(seed)
@@ -56,5 +56,21 @@ test "neighbors face each other for at least 40 px, across at most 24, whichever
   ] {
     other = set_at(left, top)
     expect are_neighbors(set, other) == borders and are_neighbors(other, set) == borders
+  }
+}
+
+test "the joints cover every chink between two cabinets, and nothing above the heap" (seed: Int) {
+  sets = heap_from(seed)
+  (cabinets, covers) = (sets.map(set => set.cabinet), joints(sets))
+  for cabinet in cabinets {
+    for y in [cabinet.top + 0.5, cabinet.center().y, cabinet.bottom() - 0.5] {
+      (chink, beyond) = (Point(cabinet.right() + 0.1, y), Point(cabinet.right() + 17.0, y))
+      if cabinets.any(other => other.contains(beyond)) {
+        expect covers.any(joint => joint.contains(chink))
+      }
+    }
+
+    roof = Point(cabinet.center().x, cabinet.top - 0.5)
+    expect covers.any(joint => joint.contains(roof)) == cabinets.any(other => other.contains(roof))
   }
 }
