@@ -96,36 +96,54 @@ spec fn are_all_neighbors(sets: [Television], suspect: Int, others: Set<Int>) ->
 }
 
 // A picture, and the same one a blink later.
-type Glimpse { now: List<Shape>, soon: List<Shape> }
+pub data Glimpse { now: List<Shape>, soon: List<Shape> }
 
-fn Glimpse.new(channel: Channel, seconds: F64) -> Glimpse {
+pub fn Glimpse.new(channel: Channel, seconds: F64) -> Glimpse {
   Glimpse { now: channel.picture(seconds), soon: channel.picture(seconds, later: blink) }
 }
 
 fn Glimpse.witnesses(self, sets: [Television], suspect: Int, knob: Knob) -> Set<Int> {
   claim are_all_neighbors(sets, suspect, result)
 
+  var found = Set<Int>()
+  for link in @links(sets, suspect, knob) {
+    if not found.has(link.witness()) and link.is_seen_moving(@now) { found.add(link.witness()) }
+  }
+
+  found
+}
+
+// A stretch of a shape's outline that runs behind the frames, between the suspect's screen, which
+// is `here`, and a neighbor's.
+pub data Link { shape: Int, here: Sighting, there: Sighting }
+
+pub fn Link.witness(self) -> Int { @there.screen }
+
+// The links that a fault in this knob would break, whether or not they can be seen.
+pub fn Glimpse.links(self, sets: [Television], suspect: Int, knob: Knob) -> List<Link> {
   screens = sets.map(set => set.screen().inset(screen_edge))
   nearby = screens[suspect].inset(-longest_hidden)
-  var found = Set<Int>()
+  var found = List<Link>()
   for i, shape in @now {
     for (a, b) in crossings(shape.outline, @soon[i].outline, screens, nearby) {
       (here, there) = if a.screen == suspect { (a, b) } else { (b, a) }
-      if here.screen != suspect or found.has(there.screen) { continue }
-      is_telling = are_neighbors(sets[suspect], sets[there.screen])
-        and here.is_broken_by(knob, screens[suspect].center())
-        and here.is_seen_moving(@now, i)
-        and there.is_seen_moving(@now, i)
-      if is_telling { found.add(there.screen) }
+      is_link = here.screen == suspect
+        and are_neighbors(sets[suspect], sets[there.screen])
+        and here.break_by(knob, screens[suspect].center()) >= least_break
+      if is_link { found.push(Link { shape: i, here, there }) }
     }
   }
 
   found
 }
 
-// A point of an outline, on a screen. Only its speed along `normal`, at right angles to the
-// outline, can be seen.
-type Sighting { screen: Int, at: Point, normal: Point, speed: F64 }
+pub fn Link.is_seen_moving(self, picture: [Shape]) -> Bool {
+  @here.is_seen_moving(picture, @shape) and @there.is_seen_moving(picture, @shape)
+}
+
+// A point of an outline, on a screen. Its `place` counts the corners before it, and the part of an
+// edge. Only its speed along `normal`, at right angles to the outline, can be seen.
+pub data Sighting { screen: Int, place: F64, at: Point, normal: Point, speed: F64 }
 
 // Walks along an outline. Each time that it passes from one screen to another, this gives the last
 // sighting on the first and the first on the second. It skips what lies outside `nearby`.
@@ -156,7 +174,8 @@ fn crossings(
       screen = screens.find_where(screen => screen.contains(at)) else continue
       normal = Point(-edge.y, edge.x) / length
       moved = soon[corner] + (soon[next] - soon[corner]) * part - at
-      sighting = Sighting { screen, at, normal, speed: moved.along(normal) / blink }
+      speed = moved.along(normal) / blink
+      sighting = Sighting { screen, place: F64(corner) + part, at, normal, speed }
       if latest is some(before) and before.screen != screen and hidden <= longest_hidden {
         found.push((before, sighting))
       }
@@ -168,25 +187,27 @@ fn crossings(
   found
 }
 
+fn Sighting.is_seen_moving(self, picture: [Shape], shape: Int) -> Bool {
+  @speed.abs() >= least_speed and is_seen(picture, shape, @at, @normal)
+}
+
 // The two sides have to differ because of `shape`, whose outline this is. Where it's covered or
 // faint, they may still differ because another edge runs through the same place.
-fn Sighting.is_seen_moving(self, picture: [Shape], shape: Int) -> Bool {
-  if @speed.abs() < least_speed { return false }
-  contrast = @contrast(picture)
-  contrast.abs() >= least_contrast
-    and (contrast - @contrast(picture, without: shape)).abs() >= least_contrast
+pub fn is_seen(picture: [Shape], shape: Int, at: Point, normal: Point) -> Bool {
+  seen = contrast(picture, at, normal)
+  seen.abs() >= least_contrast
+    and (seen - contrast(picture, at, normal, without: shape)).abs() >= least_contrast
 }
 
-fn Sighting.contrast(self, picture: [Shape], without: Int? = none) -> Int {
-  aside = @normal * 0.25
-  brightness(color_at(picture, @at + aside, without: without))
-    - brightness(color_at(picture, @at - aside, without: without))
+fn contrast(picture: [Shape], at: Point, normal: Point, without: Int? = none) -> Int {
+  aside = normal * 0.25
+  brightness(color_at(picture, at + aside, without: without))
+    - brightness(color_at(picture, at - aside, without: without))
 }
 
-// A fault that slides an outline along itself leaves no trace, as with a horizon that's shifted
-// sideways.
-fn Sighting.is_broken_by(self, knob: Knob, center: Point) -> Bool {
+// How many pixels each grain of a fault knocks the outline out of line. A fault that slides an
+// outline along itself leaves no trace, as with a horizon that's shifted sideways.
+pub fn Sighting.break_by(self, knob: Knob, center: Point) -> F64 {
   one_grain = Distortion(other => if other == knob { 1.0 } else { 0.0 })
-  offset = (one_grain.apply(@at, center) - @at).along(@normal) + @speed * one_grain.lead
-  offset.abs() >= least_break
+  ((one_grain.apply(@at, center) - @at).along(@normal) + @speed * one_grain.lead).abs()
 }

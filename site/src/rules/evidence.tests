@@ -28,6 +28,22 @@ test "a moving outline joins a set to each neighbor that it reaches" {
   expect rising_horizon(right: 390).witnesses(row, 1, :vertical) == Set.of([0])
 }
 
+test "a link says where an outline leaves the suspect's screen, and where it meets a neighbor's" {
+  links = rising_horizon().links(row, 1, :vertical)
+  expect links.map(link => (link.witness(), link.here.screen, link.shape)) == [(0, 1, 0), (2, 1, 0)]
+
+  // The horizon is the outline's first edge, and an outline is looked at every 6 px.
+  for (end, x) in [
+    (links[0].there, 168.0),
+    (links[0].here, 232.0),
+    (links[1].here, 368.0),
+    (links[1].there, 432.0),
+  ] {
+    expect end.at.x.is_near(x, 3.0) and end.at.y == 100.0
+    expect (700.0 * end.place - 50.0).is_near(end.at.x, 0.001)
+  }
+}
+
 test "an outline that stands still, or slides along itself, is no evidence" {
   slide = each(0.0, 5.0)
   glimpse = Glimpse {
