@@ -1,0 +1,134 @@
+// The chalk lines that draw the evidence. They're worked out from the film alone, so no knob can
+// move them.
+import ./evidence { Glimpse, Link, is_seen, witnesses }
+import ./fault { Knob }
+import ./geometry { Point, Rect }
+import ./heap { Television }
+import ./puzzle { Puzzle }
+import ./shape { Shape }
+
+// At each end, a line goes on across the screen for as long as its outline can be seen there, up
+// to this many strides of this many pixels.
+const most_strides = 10
+const stride = 6.0
+
+// A line is better to look at if it goes this far at both ends,
+const fair_strides = 4
+
+// and if each grain of the fault knocks its outline this many pixels away.
+const fair_break = 0.3
+
+pub data ChalkLine { witness: Int, points: List<Point> }
+
+// One line for each witness in this picture, in the order of their sets.
+pub fn lines(puzzle: Puzzle, seconds: F64) -> List<ChalkLine> {
+  spec found = witnesses(puzzle.sets, puzzle.channel, puzzle.culprit, puzzle.fault.knob, seconds)
+  claim every set: Int {
+    found.has(set) == (any line in result { line.witness == set })
+  }
+
+  claim every later in 0..result.size {
+    every earlier in 0..later { result[earlier].witness < result[later].witness }
+  }
+
+  lines_in(Glimpse(puzzle.channel, seconds), puzzle.sets, puzzle.culprit, puzzle.fault.knob)
+}
+
+fn lines_in(glimpse: Glimpse, sets: [Television], suspect: Int, knob: Knob) -> List<ChalkLine> {
+  traces = glimpse.links(sets, suspect, knob)
+    .filter(link => link.is_seen_moving(glimpse.now))
+    .map(link => follow(link, glimpse.now, sets, knob))
+  var found = List<ChalkLine>()
+  for set in 0..sets.size {
+    best = traces.filter(it => it.line.witness == set).min_by(it => it.flaws) else continue
+    found.push(best.line)
+  }
+
+  found
+}
+
+// The flaws are yes or no, worst first. A finer score would have the chalk flicker between outlines
+// that are about as good.
+data Trace { line: ChalkLine, flaws: (Bool, Bool, Bool) }
+
+fn follow(link: Link, picture: [Shape], sets: [Television], knob: Knob) -> Trace {
+  (here, there, shape) = (link.here, link.there, picture[link.shape])
+  (first, last) = if here.place < there.place { (here, there) } else { (there, here) }
+  (from, back) = reach(picture, link.shape, first.place, -1.0, sets[first.screen].screen())
+  (to, on) = reach(picture, link.shape, last.place, 1.0, sets[last.screen].screen())
+  points = stretch(shape.outline, from, to)
+  is_faint = here.break_by(knob, sets[here.screen].screen().center()) < fair_break
+  Trace {
+    flaws: (cuts_through(shape, points), min(back, on) < fair_strides, is_faint),
+    line: ChalkLine { witness: link.witness(), points },
+  }
+}
+
+// Goes along an outline from a place on a screen, forward if `way` is 1 and back if it's -1.
+// Returns the place where it stops, and how many strides that took.
+fn reach(picture: [Shape], shape: Int, start: F64, way: F64, screen: Rect) -> (F64, Int) {
+  outline = picture[shape].outline
+  var place = start
+  for strides in 0..most_strides {
+    next = step(outline, place, way)
+    at = point_at(outline, next)
+    normal = normal_to(corner(outline, next), corner(outline, next.floor() + 1.0))
+    if not screen.contains(at) or not is_seen(picture, shape, at, normal) {
+      return (place, strides)
+    }
+
+    place = next
+  }
+
+  (place, most_strides)
+}
+
+// The place that's one stride further along an outline.
+fn step(outline: [Point], start: F64, way: F64) -> F64 {
+  var place = start, left = stride
+  loop {
+    next = if way > 0.0 { place.floor() + 1.0 } else { place.ceil() - 1.0 }
+    length = (point_at(outline, next) - point_at(outline, place)).length()
+    if length > left { return place + (next - place) * left / length }
+    (place, left) = (next, left - length)
+  }
+}
+
+// The part of an outline between two places, with every corner on the way.
+fn stretch(outline: [Point], from: F64, to: F64) -> List<Point> {
+  var points: List<Point> = [point_at(outline, from)], place = from.floor() + 1.0
+  while place < to {
+    points.push(corner(outline, place))
+    place += 1.0
+  }
+
+  points.push(point_at(outline, to))
+  points
+}
+
+// A ring's outline cuts through the ring, to get from its outside to its inside. Nothing shows
+// there.
+fn cuts_through(shape: Shape, points: [Point]) -> Bool {
+  for i in 1..points.size {
+    (from, to) = (points[i - 1], points[i])
+    if from == to { continue }
+    (middle, aside) = ((from + to) / 2.0, normal_to(from, to) * 0.25)
+    if shape.covers(middle + aside) and shape.covers(middle - aside) { return true }
+  }
+
+  false
+}
+
+fn point_at(outline: [Point], place: F64) -> Point {
+  from = corner(outline, place)
+  from + (corner(outline, place.floor() + 1.0) - from) * (place - place.floor())
+}
+
+// The last corner at or before a place. An outline is closed, so places go round and round.
+fn corner(outline: [Point], place: F64) -> Point {
+  outline[place.floor().to_int_clamped().floor_mod(outline.size)]
+}
+
+fn normal_to(from: Point, to: Point) -> Point {
+  Point(from.y - to.y, to.x - from.x) / (to - from).length()
+}

@@ -1,0 +1,126 @@
+import /site/src/channels/channel { Channel }
+import ./fault { Kind }
+import ./logbook { Logbook }
+import ./puzzle { deal, next_puzzle }
+import ./shape { brightness, color_at }
+
+fn chalked(seed: Int, seconds: F64? = none) -> List<Int> {
+  puzzle = next_puzzle(Logbook {}, seed)
+  lines(puzzle, seconds else puzzle.opening).map(line => line.witness + 1)
+}
+
+expect chalked(9) == [7, 11, 12]
+expect chalked(9, seconds: 12.0) == [7, 12]
+expect chalked(21) == [6, 8, 10, 11]
+
+// Their screens run from 20 to 180 px across, 220 to 380 and 420 to 580, and from 20 to 161 down.
+const row = List.filled_by(3, i => {
+  Television {
+    cabinet: Rect { left: F64(i) * 200.0, top: 0, width: 200, height: 200 },
+    model: :monitor,
+  }
+})
+
+fn polygon(color: Int, corners: [(F64, F64)]) -> Shape {
+  Shape { color, outline: corners.map(((x, y)) => Point(x, y)) }
+}
+
+fn slab(color: Int, left: F64, right: F64, top: F64) -> Shape {
+  polygon(color, [(left, top), (right, top), (right, 300), (left, 300)])
+}
+
+// The middle set's lines, in a picture that's rising.
+fn lines_of(picture: List<Shape>) -> List<ChalkLine> {
+  soon = picture.map(it => Shape { ..it, outline: it.outline.map(at => at - Point(0, 1)) })
+  lines_in(Glimpse { now: picture, soon }, row, 1, :vertical)
+}
+
+// Whether a line runs level between two places, give or take half of the 6 px between sightings.
+fn runs(line: ChalkLine, from: F64, to: F64, y: F64) -> Bool {
+  across = line.points.map(at => at.x).sorted()
+  line.points.all(at => at.y == y)
+    and across[0].is_near(from, 3.0)
+    and across[across.size - 1].is_near(to, 3.0)
+}
+
+test "a line goes about 70 px into each screen, wherever its outline starts and ends" {
+  ends = [(300.0, 100.0), (650.0, 100.0), (650.0, 300.0), (-50.0, 300.0), (-50.0, 100.0)]
+  found = lines_of([each(slab(0xffffff, -50, 650, 100), polygon(0xffffff, ends))])
+  expect found.map(line => line.witness) == [0, 2]
+  expect runs(found[0], 108, 292, 100) and runs(found[1], 308, 492, 100)
+}
+
+test "a line stops where its outline goes behind something" {
+  found = lines_of([slab(0xffffff, 210, 650, 100), slab(0xff0000, 460, 650, -50)])
+  expect found.size == 1 and runs(found[0], 308, 457, 100)
+}
+
+test "of a witness's outlines, the chalk takes one that can be seen for a fair way" {
+  (cut_short, cover) = (slab(0xffffff, 210, 650, 60), slab(0xffffff, 440, 650, -50))
+  found = lines_of([cut_short, cover, slab(0x0000ff, 210, 650, 120)])
+  expect found.size == 1 and runs(found[0], 308, 492, 120)
+}
+
+test "of a witness's outlines, the chalk takes one that the fault plainly breaks" {
+  steep = polygon(0xffffff, [
+    (210, 140), (345, 140), (371, 20), (420, 100), (650, 100), (650, 300), (210, 300),
+  ])
+  found = lines_of([steep, slab(0x0000ff, 210, 650, 145)])
+  expect lines_of([steep]).size == 1 and found.size == 1 and runs(found[0], 308, 492, 145)
+}
+
+// This shape's outline goes into it and out again, behind the frames, as a ring's does.
+test "of a witness's outlines, the chalk avoids one that cuts through its own shape" {
+  slit = polygon(0xffffff, [
+    (210, 60), (400, 60), (400, 90), (400, 60), (650, 60), (650, 300), (210, 300),
+  ])
+  found = lines_of([slit, slab(0x0000ff, 210, 650, 120)])
+  expect lines_of([slit]).size == 1 and found.size == 1 and runs(found[0], 308, 492, 120)
+}
+
+fn distance(at: Point, from: Point, to: Point) -> F64 {
+  edge = to - from
+  part = if from == to { 0.0 } else { ((at - from).along(edge) / edge.along(edge)).clamp(0.0, 1.0) }
+  (from + edge * part - at).length()
+}
+
+fn lies_on(shape: Shape, at: Point) -> Bool {
+  for i, from in shape.outline {
+    if distance(at, from, shape.outline[(i + 1) % shape.outline.size]) < 0.001 { return true }
+  }
+
+  false
+}
+
+// Whether the picture's brightness changes within half a pixel of here.
+fn is_on_an_edge(picture: [Shape], at: Point) -> Bool {
+  levels = List.filled_by(16, i => {
+    brightness(color_at(picture, at + geometry.polar(0.25, F64(i) * 0.3927)))
+  })
+
+  levels.any(level => (level - levels[0]).abs() >= 9)
+}
+
+test "all through a film, each witness has one line, along one outline from its screen to the fault" {
+  set_time_limit(120s)
+  (channel, kind) = (each(Channel.all), each(Kind.all))
+  puzzle = deal(Int(channel) * 10 + Int(kind), channel, kind, 12)
+  for tick in 0..40 {
+    seconds = F64(tick) * 0.61
+    (picture, drawn) = (channel.picture(seconds), lines(puzzle, seconds))
+    found = witnesses(puzzle.sets, channel, puzzle.culprit, puzzle.fault.knob, seconds)
+    expect drawn.map(line => line.witness) == List.filled_by(13, i => i).filter(i => found.has(i))
+    for line in drawn {
+      points = line.points
+      middles = List.filled_by(points.size - 1, i => (points[i] + points[i + 1]) / 2.0)
+      expect picture.any(shape => (points + middles).all(at => lies_on(shape, at)))
+
+      ends = [points[0], points[points.size - 1]]
+      for set in [line.witness, puzzle.culprit] {
+        expect ends.any(end => puzzle.sets[set].screen().contains(end))
+      }
+
+      expect ends.all(end => is_on_an_edge(picture, end))
+    }
+  }
+}
