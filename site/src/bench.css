@@ -76,6 +76,14 @@ p {
   color: #a9b2c7;
 }
 
+.switch {
+  align-items: center;
+  min-height: 1.75rem;
+  color: var(--cream);
+}
+
+.chalk [role="status"] { color: var(--amber) }
+
 h2:focus { outline: none }
 
 @media (max-width: 52rem), (max-height: 50rem) {

@@ -2,6 +2,7 @@
 import icons { Icon }
 import ./game
 import ./knob { RotaryKnob }
+import ./rules/chalk { ChalkLine }
 import ./rules/fault { Knob }
 import ./rules/round { Finding, Round, most_picks }
 
@@ -74,6 +75,8 @@ view Verdict() {
     <Reading label="As found" round={game.round.as_found()} is_original={true}/>
     <Reading label="Your repair" round={game.round} is_original={false}/>
   </div>
+  <Switch label="Put the frames back" is_on={game.has_frames} on.flip={game.switch_frames(value)}/>
+  <ChalkSwitch/>
   <button class="primary" on.click={move_on(event)}>
     if game.is_day_over { "Close the shop" } else { "Next job" }
   </button>
@@ -99,4 +102,30 @@ view Reading(label: Str, round: Round, is_original: Bool) {
       if error != 0 { <span>{knob.describe(error)}</span> }
     }
   </button>
+}
+
+// The witnesses change too quickly to name while the film plays.
+view ChalkSwitch() {
+  <div class="chalk">
+    <Switch label="Chalk the lines" is_on={game.has_chalk} on.flip={game.switch_chalk(value)}/>
+    <div role="status">
+      if game.has_chalk and game.is_paused {
+        "Follow the chalk to Sets {listed(game.chalk_lines)}."
+      }
+    </div>
+  </div>
+}
+
+// A paused picture has two witnesses or more.
+fn listed(lines: [ChalkLine]) -> Text {
+  var numbers = lines.map(line => "{line.witness + 1}")
+  last = numbers.pop() else panic("a paused picture has witnesses")
+  "{numbers.join(", ")} and {last}"
+}
+
+view Switch(label: Str, is_on: Bool, on.flip: Bool) {
+  <label class="switch">
+    <input type="checkbox" role="switch" checked={is_on} on.change={on.flip(checked)}/>
+    {label}
+  </label>
 }

@@ -5,6 +5,7 @@ import ./rules/fault { Knob }
 import ./rules/logbook { Job, Logbook, jobs_per_day }
 import ./rules/progress { Move, Progress }
 import ./rules/saved { Saved }
+import ./rules/tab { Tab }
 import ./sound
 
 const melt_seconds = 2.6
@@ -16,15 +17,16 @@ fn seed() -> Int { asked_seed() else Random.below(1 << 40) }
 
 live slot = storage.slot("logbook", Saved {}, from_text: saved.read, on.outside_change: play(none))
 
-// This tab's copy of what's saved, with its puzzle dealt.
-var latest = Progress.open(@slot.value, seed(), asked_seed() is not none)
+var this_tab = Tab(Progress.open(@slot.value, seed(), asked_seed() is not none))
 
-pub live round = @latest.round
-pub live book = @latest.book()
-pub live has_hint = @latest.has_hint
-pub live is_day_over = @latest.is_day_over()
-pub live is_closed = @latest.is_closed
-pub live job_index = @latest.earlier.jobs.size
+pub live round = @this_tab.job.round
+pub live book = @this_tab.job.book()
+pub live has_hint = @this_tab.job.has_hint
+pub live has_chalk = @this_tab.has_chalk
+pub live has_frames = @this_tab.has_frames
+pub live is_day_over = @this_tab.job.is_day_over()
+pub live is_closed = @this_tab.job.is_closed
+pub live job_index = @this_tab.job.earlier.jobs.size
 pub live day = @job_index / jobs_per_day + 1
 pub live today: List<Job> = @book.jobs[(@day - 1) * jobs_per_day..]
 
@@ -34,6 +36,7 @@ pub live shown = if @shows_original { @round.as_found() } else { @round }
 
 pub var is_paused = prefers_stillness()
 pub var film_seconds = @round.puzzle.opening
+pub live chalk_lines = @this_tab.chalk_lines(@film_seconds)
 
 // However the film came to be still, the picture that it rests on says which set is wrong.
 tested claim if @is_paused { @round.puzzle.is_clear_at(@film_seconds) }
@@ -65,29 +68,24 @@ task start { save_opening() }
 
 // Keeps a job that was dealt as the page opened, unless another tab has saved something meanwhile.
 fn save_opening() {
-  (found, opened) = (copy @slot.value, @latest.saved())
+  (found, opened) = (copy @slot.value, @this_tab.job.saved())
   @slot.change(it => if it == found { it = copy opened })
 }
 
 // Catches up with the other tabs, and makes the move if there is one. Returns whether the job is
 // still the one that this tab was showing.
 fn play(move: Move?) -> ignorable Bool {
-  (seen, dealing_seed) = (copy @latest, seed())
+  (seen, dealing_seed) = (copy @this_tab.job, seed())
   show(@slot.change(it => seen.play(edit it, move, dealing_seed)))
-  @latest.is_same_job(seen)
+  @this_tab.job.is_same_job(seen)
 }
 
 fn show(take now: Progress) {
-  is_melted = now.round.phase == :revealed
-
-  // Starting over can deal the very same job again.
-  is_new = not now.is_same_job(@latest) or (@round.phase == :revealed and not is_melted)
-  if is_new {
-    (@film_seconds, @melted, @shows_original) = (now.round.puzzle.opening, 0.0, false)
+  if @this_tab.follow(now) {
+    (@film_seconds, @melted, @shows_original) = (@round.puzzle.opening, 0.0, false)
   }
 
-  if is_melted and prefers_stillness() { @melted = 1.0 }
-  @latest = now
+  if @round.phase == :revealed and prefers_stillness() { @melted = 1.0 }
 }
 
 pub fn pick(set: Int) {
@@ -113,6 +111,10 @@ pub fn melt() {
 }
 
 pub fn compare(shows_original: Bool) { @shows_original = shows_original }
+
+pub fn switch_chalk(is_on: Bool) { @this_tab.switch_chalk(is_on) }
+
+pub fn switch_frames(is_on: Bool) { @this_tab.switch_frames(is_on) }
 
 pub fn close_shop() { play(:close_shop) }
 

@@ -37,3 +37,10 @@ pub fn repair(tab: BrowserTab, puzzle: Puzzle, short: Int = 0) {
     tab.click("Turn {fault.knob.label} {if fault.clicks > 0 { "down" } else { "up" }}")
   }
 }
+
+// The labels of the switches that are offered, with a star on each that's on.
+pub fn switches(tab: BrowserTab) -> List<Text> {
+  tab.texts(css(".switch")).map(label => if tab.is_checked(label) { "{label}*" } else { label })
+}
+
+pub fn chalk_words(tab: BrowserTab) -> Text { tab.texts(css(".chalk [role=status]")).join("") }

@@ -1,6 +1,7 @@
 // The shop window: a canvas that plays the film across the heap.
 import browser
 import ./game
+import ./paint/chalk
 import ./paint/film
 import ./paint/scenery { Scenery, prepare }
 import ./rules/geometry { Rect, window_height, window_width }
@@ -19,7 +20,8 @@ fn play(canvas: HTMLCanvasElement) {
     front = Scenery(sets, painted_density)
     while sets == game.round.puzzle.sets and painted_density == density() {
       film.paint(pen, game.shown, game.film_seconds)
-      front.paint(pen, sets, game.melted)
+      front.paint(pen, sets, if game.has_frames { 0.0 } else { game.melted })
+      chalk.paint(pen, game.chalk_lines)
       _ = await Window.next_frame()
     }
   }

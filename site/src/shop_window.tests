@@ -1,7 +1,8 @@
 // These read pixels back from the canvas, and compare them with the film's own shapes.
 import test_tabs { BrowserTab, css, wait }
 import ./channels/channel { Channel }
-import ./helpers { first_puzzle, heading, open_shop, repair, set_label }
+import ./helpers { chalk_words, first_puzzle, heading, open_shop, repair, set_label, switches }
+import ./rules/chalk as chalk_rules { ChalkLine }
 import ./rules/evidence { witnesses }
 import ./rules/fault { Kind, Knob }
 import ./rules/geometry { Point, polar }
@@ -239,10 +240,10 @@ fn clear_glass(screen: Rect) -> List<Point> {
 }
 
 // Whether there's no outline close enough to mix the colors.
-fn is_plain(picture: [Shape], at: Point) -> Bool {
+fn is_plain(picture: [Shape], at: Point, within: F64 = 2.5) -> Bool {
   color = color_at(picture, at)
   List
-    .filled_by(8, i => polar(2.5, F64(i * 45).to_radians()))
+    .filled_by(8, i => polar(within, F64(i * 45).to_radians()))
     .all(step => color_at(picture, at + step) == color)
 }
 
@@ -396,4 +397,113 @@ test "the smallest fault of each knob still reaches the screen" {
   repair(tab, puzzle)
   wait(500ms)
   expect places.map(at => pixel(tab, at, scale)) != as_found
+}
+
+// With this many pixels, the middle of a chalk line has just its own color, as no film does.
+fn sharpen(tab: BrowserTab) { tab.resize(1280, 800, pixel_ratio: 2.0) }
+
+// Points all along a line, each with the direction at right angles to it.
+fn along(line: ChalkLine) -> List<(Point, Point)> {
+  var found = List<(Point, Point)>()
+  for i, to in line.points[1..] {
+    edge = to - line.points[i]
+    paces = (edge.length() / 4.0).ceil()
+    for pace in 0..paces.to_int_clamped() {
+      found.push((to - edge * (F64(pace) + 0.5) / paces, Point(-edge.y, edge.x) / edge.length()))
+    }
+  }
+
+  found
+}
+
+// How many of a picture's lines are on the canvas, from end to end.
+fn lines_drawn(tab: BrowserTab, puzzle: Puzzle, seconds: F64) -> Int {
+  wait(500ms)
+  (scale, lines) = (canvas_scale(tab), chalk_rules.lines(puzzle, seconds))
+  var drawn = 0
+  for line in lines {
+    // A line's ends fall on the nearest 6 px, which the least rounding of the time can change.
+    places = along(line).map(place => place.0)
+    middle = List.filled_by(4, i => places[2 + (places.size - 5) * i / 3])
+    if middle.all(at => difference(pixel(tab, at, scale), 0xff5cf4) <= 3) { drawn += 1 }
+  }
+
+  drawn
+}
+
+// How many of the chalked outlines show in the faulty cabinet, moved by `shift`. This reads their
+// two sides from just 4 px away, so it also finds chalk that's too thick.
+fn outlines_shown(tab: BrowserTab, puzzle: Puzzle, shift: Point) -> Int {
+  (scale, picture) = (canvas_scale(tab), puzzle.channel.picture(puzzle.opening))
+  inside = puzzle.sets[puzzle.culprit].cabinet.inset(6)
+  lines = chalk_rules.lines(puzzle, puzzle.opening)
+  chalked = lines.flat_map(line => along(line)).map(place => place.0)
+  var shown = 0
+  for line in lines {
+    pairs = along(line)
+      .map(((at, normal)) => [at + normal * 4.0, at - normal * 4.0])
+      .filter(pair => {
+        pair.all(at => {
+          inside.contains(at + shift)
+            and is_plain(picture, at, within: 1.2)
+            and chalked.all(mark => (at + shift - mark).length() > 3.9)
+        }) and color_at(picture, pair[0]) != color_at(picture, pair[1])
+      })
+
+    sides = spread(pairs, 2).flat_map(pair => pair)
+    is_shown = not sides.is_empty()
+      and sides.all(at => difference(pixel(tab, at + shift, scale), color_at(picture, at)) <= 9)
+    if is_shown { shown += 1 }
+  }
+
+  shown
+}
+
+test "chalk is drawn over the frames that are put back, and moves with the film" {
+  set_time_limit(180s)
+  (tab, puzzle) = (open_shop(), first_puzzle())
+  sharpen(tab)
+  wait(500ms)
+  framed = some_pixels(tab)
+  for step in ["Set 13", "Melt the frames"] {
+    tab.click(step)
+    expect lines_drawn(tab, puzzle, puzzle.opening) == 0
+  }
+
+  tab.click("Chalk the lines")
+  expect lines_drawn(tab, puzzle, puzzle.opening) == 3 and some_pixels(tab) != framed
+  expect outlines_shown(tab, puzzle, Point(0, -30)) == 3
+  tab.click("Put the frames back")
+  expect lines_drawn(tab, puzzle, puzzle.opening) == 3 and some_pixels(tab) == framed
+
+  tab.click("Play")
+  wait(12s)
+  tab.click("Pause")
+  expect lines_drawn(tab, puzzle, 12.0) == 2 and lines_drawn(tab, puzzle, puzzle.opening) == 0
+  tab.reload()
+  expect lines_drawn(tab, puzzle, puzzle.opening) == 0 and some_pixels(tab) != framed
+}
+
+test "chalk lies on a repaired picture's outlines, and stays put when the fault is looked at again" {
+  set_time_limit(180s)
+  (tab, puzzle) = (open_shop(seed: 21), next_puzzle(Logbook {}, 21))
+  sharpen(tab)
+  tab.click("Show me which")
+  for _ in 0..3 { tab.click("Turn Horizontal down") }
+  for step in ["Melt the frames", "Chalk the lines"] { tab.click(step) }
+  expect puzzle.culprit == 8 and chalk_words(tab) == "Follow the chalk to Sets 6, 8, 10 and 11."
+  expect lines_drawn(tab, puzzle, puzzle.opening) == 4
+  expect outlines_shown(tab, puzzle, Point(0, 0)) == 4
+
+  tab.click(css(".reading[aria-pressed=false]"))
+  expect lines_drawn(tab, puzzle, puzzle.opening) == 4
+  expect outlines_shown(tab, puzzle, Point(0, 0)) == 0
+
+  // The wave to Set 8 is so level that it stays too close to its chalk to be read.
+  expect outlines_shown(tab, puzzle, Point(30, 0)) == 3
+
+  tab.click("Next job")
+  done = Job { kind: :position, size: 30, was_noticed: false, was_seamless: true }
+  next = next_puzzle(Logbook { jobs: [done] }, 21)
+  expect lines_drawn(tab, next, next.opening) == 0 and switches(tab).is_empty()
 }
