@@ -204,7 +204,7 @@ spec fn Progress.is_saved_as(self, saved: Saved) -> Bool {
     and docket.is_closed == @is_closed
 }
 
-spec fn after_making(progress: Progress, move: Move, seed: Int) -> Progress {
+pub spec fn after_making(progress: Progress, move: Move, seed: Int) -> Progress {
   var after = copy progress
   after.make(move, seed)
   after

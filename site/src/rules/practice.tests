@@ -1,0 +1,31 @@
+import ./heap
+import ./logbook { Job, Logbook }
+import ./puzzle { next_puzzle }
+
+test "practice deals every size of every kind, on the channel that's chosen" {
+  set_time_limit(120s)
+  kind = each(Kind.all)
+  for rung, size in [40, 30, 20, 16, 12, 8, 6, 4, 3, 2] {
+    channel = Channel.all[(rung + Int(kind)) % 4]
+    puzzle = Practice(Choices { kind, rung, channel }, 9, rung).round.puzzle
+    expect puzzle.channel == channel and puzzle.fault.knob.kind == kind
+    expect puzzle.fault.size() == size
+  }
+}
+
+test "a seed repeats its practice puzzles, and none has the heap of another, or of a job" {
+  set_time_limit(120s)
+  seed = each(9, 0, -1, Int.max_value(), Int.min_value())
+  var book = Logbook {}, heaps = List<List<heap.Television>>()
+  for number in 0..3 {
+    job = next_puzzle(book, seed)
+    (kind, size) = (job.fault.knob.kind, job.fault.size())
+    choices = Choices { kind, rung: 1, channel: job.channel }
+    practice = Practice(choices, seed, number)
+    expect size == 30 and practice == Practice(choices, seed, number)
+    heaps.extend([job.sets, practice.round.puzzle.sets])
+    book.jobs.push(Job { kind, size, was_noticed: true, was_seamless: true })
+  }
+
+  expect heaps.all(sets => heaps.count(other => other == sets) == 1)
+}
