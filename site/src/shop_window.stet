@@ -21,7 +21,7 @@ fn play(canvas: HTMLCanvasElement) {
     while sets == game.round.puzzle.sets and painted_density == density() {
       film.paint(pen, game.shown, game.film_seconds)
       front.paint(pen, sets, if game.has_frames { 0.0 } else { game.melted })
-      chalk.paint(pen, game.chalk_lines)
+      chalk.paint(pen, game.chalk_lines, game.round.puzzle.channel)
       _ = await Window.next_frame()
     }
   }

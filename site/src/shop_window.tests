@@ -420,12 +420,13 @@ fn along(line: ChalkLine) -> List<(Point, Point)> {
 fn lines_drawn(tab: BrowserTab, puzzle: Puzzle, seconds: F64) -> Int {
   wait(500ms)
   (scale, lines) = (canvas_scale(tab), chalk_rules.lines(puzzle, seconds))
+  color = if puzzle.channel == :balloons { 0xffffff } else { 0xaaff00 }
   var drawn = 0
   for line in lines {
     // A line's ends fall on the nearest 6 px, which the least rounding of the time can change.
     places = along(line).map(place => place.0)
     middle = List.filled_by(4, i => places[2 + (places.size - 5) * i / 3])
-    if middle.all(at => difference(pixel(tab, at, scale), 0xff5cf4) <= 3) { drawn += 1 }
+    if middle.all(at => difference(pixel(tab, at, scale), color) <= 3) { drawn += 1 }
   }
 
   drawn
