@@ -37,7 +37,8 @@ main {
   grid-area: window;
 }
 
-.scorecard {
+.scorecard,
+.choices {
   grid-area: scores;
 }
 
@@ -51,6 +52,8 @@ main > header {
   gap: 0;
   align-items: end;
 }
+
+main > header > .small { margin: 0 0.25rem 2px }
 
 main dialog {
   --background: #161d2e;
@@ -73,6 +76,11 @@ h1 small {
   font-size: 0.55em;
   font-style: italic;
 }
+
+/* The practice room is trimmed in mint, so that it's never taken for the shop. */
+.practice h1 { color: var(--mint) }
+
+main.practice > div.shop-window { box-shadow: 0 0 0 3px var(--mint) }
 
 /* On an upright screen the bench goes under the window, which stays in sight of the knobs. */
 @media (max-width: 52rem) and (orientation: portrait), (max-aspect-ratio: 4 / 5) {

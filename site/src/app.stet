@@ -3,6 +3,7 @@ import widgets/dialog
 import widgets/tooltips
 import ./bench { Bench }
 import ./game
+import ./practice_room { PracticeButton, PracticeChoices }
 import ./scorecard { Certificate, Scorecard }
 import ./shop_window { ShopWindow }
 import ./sound
@@ -15,9 +16,16 @@ claim never uses Storage.set except [game.save_opening, game.play, game.start_ov
 claim never uses sound.play except [game.pick, game.turn, game.melt]
 
 view Page() {
-  <main class="dark">
+  <main class="dark" class.practice={game.is_practicing}>
     <header>
-      <h1><small>"Fix the"</small>" Television Tower"</h1>
+      if game.is_practicing {
+        <h1><small>"Television Tower"</small>" Practice room"</h1>
+        <button class="small" on.click={game.back_to_shop()}>"Back to the shop"</button>
+      } else {
+        <h1><small>"Fix the"</small>" Television Tower"</h1>
+        // The certificate covers this button, and has its own.
+        if not game.is_closed { <PracticeButton/> }
+      }
       <button
         class="ghost icon"
         aria-label={if game.is_paused { "Play" } else { "Pause" }}
@@ -34,8 +42,8 @@ view Page() {
       </button>
     </header>
     <ShopWindow/>
-    <Bench/>
-    <Scorecard/>
+    <Bench key={game.practice_number}/>
+    if game.is_practicing { <PracticeChoices/> } else { <Scorecard/> }
     if game.is_closed { <Certificate/> }
     <dialog.ConfirmDialog/>
     <tooltips.Tooltips/>

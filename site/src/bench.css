@@ -84,6 +84,8 @@ p {
 
 .chalk [role="status"] { color: var(--amber) }
 
+.invitation { color: #bcc4d6 }
+
 h2:focus { outline: none }
 
 @media (max-width: 52rem), (max-height: 50rem) {

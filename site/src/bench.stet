@@ -14,13 +14,20 @@ pub view Bench() {
       some(finding) if game.round.phase == :tuning => <Tuning finding={finding}/>
       some(_) => <Verdict/>
     }
+    if game.book.jobs.is_empty() and not game.is_practicing {
+      <small class="invitation">
+        "New here? "
+        <button class="link" on.click={game.practice()}>"Try the practice room first."</button>
+      </small>
+    }
   </section>
 }
 
 view Searching() {
   live picks_left = most_picks - game.round.cleared.size
 
-  <h2 tabindex="-1" autofocus>"Which set is wrong?"</h2>
+  // A choice keeps the focus, or the arrow keys couldn't go down its list.
+  <h2 tabindex="-1" autofocus={not game.was_chosen}>"Which set is wrong?"</h2>
   <p role="status">
     if game.round.cleared.is_empty() {
       "One picture runs across all these screens, but one set is shifted, zoomed, tilted or late. "
@@ -31,6 +38,7 @@ view Searching() {
     }
   </p>
   <button on.click={game.give_up()}>"Show me which"</button>
+  if game.is_practicing { <ChalkSwitch/> }
 }
 
 table headline(finding: Finding) -> Str {
@@ -64,6 +72,7 @@ view Tuning(finding: Finding) {
       <button class="small" on.click={game.ask_for_hint()}>"Hint"</button>
     </div>
   </div>
+  if game.is_practicing { <ChalkSwitch/> }
   <button class="primary" on.click={game.melt()}>"Melt the frames"</button>
 }
 
@@ -78,14 +87,26 @@ view Verdict() {
   <Switch label="Put the frames back" is_on={game.has_frames} on.flip={game.switch_frames(value)}/>
   <ChalkSwitch/>
   <button class="primary" on.click={move_on(event)}>
-    if game.is_day_over { "Close the shop" } else { "Next job" }
+    if game.is_practicing {
+      "Another one"
+    } else if game.is_day_over {
+      "Close the shop"
+    } else {
+      "Next job"
+    }
   </button>
 }
 
 // This button can appear where "Melt the frames" was, so a double click there would skip the melt.
 fn move_on(event: PointerEvent) {
   if event.click_count > 1 { return }
-  if game.is_day_over { game.close_shop() } else { game.next_job() }
+  if game.is_practicing {
+    game.practice()
+  } else if game.is_day_over {
+    game.close_shop()
+  } else {
+    game.next_job()
+  }
 }
 
 // Says what's wrong with one version of the picture, and shows that version when it's pressed.

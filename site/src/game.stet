@@ -3,6 +3,7 @@ import router
 import storage
 import ./rules/fault { Knob }
 import ./rules/logbook { Job, Logbook, jobs_per_day }
+import ./rules/practice { Choices }
 import ./rules/progress { Move, Progress }
 import ./rules/saved { Saved }
 import ./rules/tab { Tab }
@@ -19,13 +20,22 @@ live slot = storage.slot("logbook", Saved {}, from_text: saved.read, on.outside_
 
 var this_tab = Tab(Progress.open(@slot.value, seed(), asked_seed() is not none))
 
-pub live round = @this_tab.job.round
-pub live book = @this_tab.job.book()
-pub live has_hint = @this_tab.job.has_hint
+pub live round = @this_tab.round()
+pub live has_hint = @this_tab.has_hint()
 pub live has_chalk = @this_tab.has_chalk
 pub live has_frames = @this_tab.has_frames
+pub live is_practicing = @this_tab.practice is not none
+pub live choices = @this_tab.choices
+
+// The practice puzzles are numbered from 1, and the shop is 0.
+pub live practice_number = if @is_practicing { @this_tab.practice_deals } else { 0 }
+
+// Whether the puzzle in the window was dealt by a change of choice.
+pub var was_chosen = false
+
+pub live book = @this_tab.job.book()
 pub live is_day_over = @this_tab.job.is_day_over()
-pub live is_closed = @this_tab.job.is_closed
+pub live is_closed = @this_tab.job.is_closed and not @is_practicing
 pub live job_index = @this_tab.job.earlier.jobs.size
 pub live day = @job_index / jobs_per_day + 1
 pub live today: List<Job> = @book.jobs[(@day - 1) * jobs_per_day..]
@@ -73,18 +83,31 @@ fn save_opening() {
 }
 
 // Catches up with the other tabs, and makes the move if there is one. Returns whether the job is
-// still the one that this tab was showing.
+// still the one that this tab was showing. In practice, a tab catches up only when it leaves.
 fn play(move: Move?) -> ignorable Bool {
+  claim if old @this_tab.practice is not none { Storage.set never called }
+
+  if @this_tab.practice is not none {
+    if move is some(made) { @this_tab.make_in_practice(made) }
+    skip_the_melt_if_asked()
+    return true
+  }
+
   (seen, dealing_seed) = (copy @this_tab.job, seed())
   show(@slot.change(it => seen.play(edit it, move, dealing_seed)))
   @this_tab.job.is_same_job(seen)
 }
 
 fn show(take now: Progress) {
-  if @this_tab.follow(now) {
-    (@film_seconds, @melted, @shows_original) = (@round.puzzle.opening, 0.0, false)
-  }
+  if @this_tab.follow(now) { start_film() }
+  skip_the_melt_if_asked()
+}
 
+fn start_film() {
+  (@film_seconds, @melted, @shows_original) = (@round.puzzle.opening, 0.0, false)
+}
+
+fn skip_the_melt_if_asked() {
   if @round.phase == :revealed and prefers_stillness() { @melted = 1.0 }
 }
 
@@ -119,6 +142,27 @@ pub fn switch_frames(is_on: Bool) { @this_tab.switch_frames(is_on) }
 pub fn close_shop() { play(:close_shop) }
 
 pub fn next_job() { play(:next_job) }
+
+// Enters the practice room, or deals another puzzle there.
+pub fn practice() {
+  @this_tab.deal_practice(@choices, seed())
+  start_film()
+  @was_chosen = false
+}
+
+pub fn choose(choices: Choices) {
+  @this_tab.deal_practice(choices, seed())
+  start_film()
+  @was_chosen = true
+}
+
+pub fn back_to_shop() {
+  @this_tab.leave_practice()
+  play(none)
+  start_film()
+  @was_chosen = false
+  if @round.phase == :revealed { @melted = 1.0 }
+}
 
 pub fn start_over() {
   fresh = Progress(Logbook {}, seed())

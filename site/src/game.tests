@@ -3,38 +3,18 @@
 import json
 import random
 import test_tabs { BrowserTab, css }
-import ./helpers { first_puzzle, heading, open_shop, set_label, usual_seed }
+import ./helpers {
+  click_all, first_puzzle, has_heap_of, heading, knobs, lamps, open_shop, progress, set_label,
+  stored_text, usual_seed,
+}
 import ./rules/puzzle { Puzzle, next_puzzle }
 
 with test_tabs
 
-fn progress(tab: BrowserTab) -> Text { tab.texts(css(".progress")).join("") }
-
 fn position(tab: BrowserTab) -> List<Text> { tab.texts(css(".scorecard td"))[1..3] }
-
-fn knobs(tab: BrowserTab) -> Text { tab.texts(css(".dial text")).join(" ") }
-
-fn lamps(tab: BrowserTab) -> Int { tab.count(css(".lamps [role=img]")) }
-
-fn stored_text(tab: BrowserTab) -> Text { tab.stored(:local, "logbook") else "" }
 
 fn stored_job(tab: BrowserTab) -> Progress {
   Progress.open(saved.read(stored_text(tab)) else panic("nothing is saved"), 0, false)
-}
-
-// Whether the sets' buttons stand where this puzzle's cabinets do.
-fn has_heap_of(tab: BrowserTab, puzzle: Puzzle) -> Bool {
-  frame = tab.bounding_box(css("canvas"))
-  lefts = tab.bounding_boxes(css(".set")).map(box => (box.x - frame.x) * 1080.0 / frame.width)
-  for i, set in puzzle.sets {
-    if not lefts[i].is_near(set.cabinet.left, 1.0) { return false }
-  }
-
-  true
-}
-
-fn click_all(tab: BrowserTab, labels: [Str]) {
-  for label in labels { tab.click(label) }
 }
 
 // Stores a scorecard as the page saved it before it kept a job, with every job spotted and

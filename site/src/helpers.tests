@@ -44,3 +44,26 @@ pub fn switches(tab: BrowserTab) -> List<Text> {
 }
 
 pub fn chalk_words(tab: BrowserTab) -> Text { tab.texts(css(".chalk [role=status]")).join("") }
+
+pub fn progress(tab: BrowserTab) -> Text { tab.texts(css(".progress")).join("") }
+
+pub fn knobs(tab: BrowserTab) -> Text { tab.texts(css(".dial text")).join(" ") }
+
+pub fn lamps(tab: BrowserTab) -> Int { tab.count(css(".lamps [role=img]")) }
+
+pub fn stored_text(tab: BrowserTab) -> Text { tab.stored(:local, "logbook") else "" }
+
+// Whether the sets' buttons stand where this puzzle's cabinets do.
+pub fn has_heap_of(tab: BrowserTab, puzzle: Puzzle) -> Bool {
+  frame = tab.bounding_box(css("canvas"))
+  lefts = tab.bounding_boxes(css(".set")).map(box => (box.x - frame.x) * 1080.0 / frame.width)
+  for i, set in puzzle.sets {
+    if not lefts[i].is_near(set.cabinet.left, 1.0) { return false }
+  }
+
+  true
+}
+
+pub fn click_all(tab: BrowserTab, labels: [Str]) {
+  for label in labels { tab.click(label) }
+}

@@ -3,6 +3,7 @@ import fields
 import extra/data_table
 import widgets/dialog
 import ./game
+import ./practice_room { PracticeButton }
 import ./rules/fault { Kind, sizes }
 import ./rules/logbook { Job, Logbook, jobs_per_day, rank, sharpness }
 
@@ -47,6 +48,7 @@ pub view Certificate() {
       <Lamps/>
       <small class="legend">"A gold rim means spotted, and a green screen means seamless."</small>
       <Scores/>
+      <PracticeButton/>
       <button class="primary" autofocus on.click={game.next_job()}>"Open up tomorrow"</button>
     </div>
   </dialog.Dialog>
