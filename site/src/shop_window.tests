@@ -7,6 +7,7 @@ import ./rules/evidence { witnesses }
 import ./rules/fault { Kind, Knob }
 import ./rules/geometry { Point, polar }
 import ./rules/logbook { Job, Logbook }
+import ./rules/practice { Choices, Practice }
 import ./rules/puzzle { Puzzle, next_puzzle }
 import ./rules/shape { Color, Shape, color_at, red_green_blue }
 
@@ -507,4 +508,62 @@ test "chalk lies on a repaired picture's outlines, and stays put when the fault 
   done = Job { kind: :position, size: 30, was_noticed: false, was_seamless: true }
   next = next_puzzle(Logbook { jobs: [done] }, 21)
   expect lines_drawn(tab, next, next.opening) == 0 and switches(tab).is_empty()
+}
+
+test "on every channel, a practice puzzle's fault is painted, and no knob moves its chalk" {
+  set_time_limit(180s)
+  channel = each(Channel.all)
+  kind = Kind.all[Int(channel)]
+  puzzle = Practice(Choices { kind, channel }, 9, if channel == :sea { 0 } else { 2 }).round.puzzle
+  count = witnesses_at(puzzle, puzzle.opening)
+  tab = open_shop()
+  sharpen(tab)
+  tab.click("Practice")
+  if channel != :sea {
+    tab.type("Fault", kind.label)
+    tab.type("Channel", channel.title)
+  }
+
+  expect lines_drawn(tab, puzzle, puzzle.opening) == 0
+  expect_just_the_culprit_is_out(tab, puzzle, puzzle.opening)
+  tab.click("Chalk the lines")
+  expect lines_drawn(tab, puzzle, puzzle.opening) == count
+  repair(tab, puzzle)
+  expect lines_drawn(tab, puzzle, puzzle.opening) == count
+  tab.click("Melt the frames")
+  wait(500ms)
+  expect outlines_shown(tab, puzzle, Point(0, 0)) == count
+}
+
+test "each room's film starts at its opening picture, with no chalk, and a melted job stays melted" {
+  set_time_limit(180s)
+  (tab, job) = (open_shop(is_still: false, seed: 120), next_puzzle(Logbook {}, 120))
+  puzzle = Practice(Choices {}, 120, 0).round.puzzle
+  for step in ["Show me which", "Melt the frames", "Chalk the lines"] { tab.click(step) }
+  wait(1s)
+  for step in ["Pause", "Practice"] { tab.click(step) }
+  wait(500ms)
+  expect_just_the_culprit_is_out(tab, puzzle, puzzle.opening)
+
+  for step in ["Chalk the lines", "Play"] { tab.click(step) }
+  wait(2s)
+  for step in ["Pause", "Back to the shop"] { tab.click(step) }
+  wait(500ms)
+  returned = some_pixels(tab)
+  expect tab.is_visible("Play") and are_painted(tab, telltales(job, job.culprit, job.opening), true)
+  tab.set_reduced_motion(true)
+  tab.reload()
+  wait(500ms)
+  expect some_pixels(tab) == returned
+}
+
+test "the chalk from practice doesn't follow the player back to a job that isn't melted" {
+  set_time_limit(120s)
+  (tab, job) = (open_shop(), first_puzzle())
+  puzzle = Practice(Choices {}, 9, 0).round.puzzle
+  sharpen(tab)
+  for step in ["Set 13", "Practice", "Chalk the lines"] { tab.click(step) }
+  expect lines_drawn(tab, puzzle, puzzle.opening) >= 2
+  tab.click("Back to the shop")
+  expect lines_drawn(tab, job, job.opening) == 0 and lines_drawn(tab, puzzle, puzzle.opening) == 0
 }
