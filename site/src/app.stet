@@ -10,7 +10,13 @@ import ./sound
 
 // No handler starts over without asking, and only these four save anything.
 claim before game.start_over() { dialog.confirm returned true }
-claim never uses Storage.set except [game.save_opening, game.play, game.start_over, sound.toggle]
+
+claim never uses Storage.set except [
+  game.save_opening,
+  game.play_in_shop,
+  game.start_over,
+  sound.toggle,
+]
 
 // Only this tab's own moves make a sound, so coming back to a job makes none.
 claim never uses sound.play except [game.pick, game.turn, game.melt]

@@ -82,20 +82,23 @@ fn save_opening() {
   @slot.change(it => if it == found { it = copy opened })
 }
 
-// Catches up with the other tabs, and makes the move if there is one. Returns whether the job is
-// still the one that this tab was showing. In practice, a tab catches up only when it leaves.
+// Makes a move in the room that the player is in. Returns whether its puzzle is still the same.
+// A tab that's in practice catches up with the others only when it leaves.
 fn play(move: Move?) -> ignorable Bool {
-  claim if old @this_tab.practice is not none { Storage.set never called }
+  if @this_tab.practice is none { return play_in_shop(copy @this_tab, move) }
+  if move is some(made) { @this_tab.make_in_practice(made) }
+  skip_the_melt_if_asked()
+  true
+}
 
-  if @this_tab.practice is not none {
-    if move is some(made) { @this_tab.make_in_practice(made) }
-    skip_the_melt_if_asked()
-    return true
-  }
+// Catches up with the other tabs, and makes the move if there is one. Returns whether the job is
+// still the one that this tab was showing.
+fn play_in_shop(seen: Tab, move: Move?) -> Bool {
+  proved require seen.practice is none
 
-  (seen, dealing_seed) = (copy @this_tab.job, seed())
-  show(@slot.change(it => seen.play(edit it, move, dealing_seed)))
-  @this_tab.job.is_same_job(seen)
+  dealing_seed = seed()
+  show(@slot.change(it => seen.job.play(edit it, move, dealing_seed)))
+  @this_tab.job.is_same_job(seen.job)
 }
 
 fn show(take now: Progress) {

@@ -18,33 +18,100 @@ const fair_strides = 4
 // and if each grain of the fault knocks its outline this many pixels away.
 const fair_break = 0.3
 
-pub data ChalkLine { witness: Int, points: List<Point> }
+// The points run between two places on an outline.
+pub data ChalkLine { witness: Int, from: F64, to: F64, points: List<Point> }
 
 // One line for each witness in this picture, in the order of their sets.
 pub fn lines(puzzle: Puzzle, seconds: F64) -> List<ChalkLine> {
-  spec found = witnesses(puzzle.sets, puzzle.channel, puzzle.culprit, puzzle.fault.knob, seconds)
-  claim every set: Int {
-    found.has(set) == (any line in result { line.witness == set })
+  spec glimpse = Glimpse(puzzle.channel, seconds)
+  claim if witnesses(
+    puzzle.sets, puzzle.channel, puzzle.culprit, puzzle.fault.knob, seconds,
+  ) returns found {
+    every set: Int {
+      found.has(set) == (any line in result { line.witness == set })
+    }
   }
 
-  claim every later in 0..result.size {
-    every earlier in 0..later { result[earlier].witness < result[later].witness }
+  claim are_in_order(result)
+  claim every line in result {
+    line.is_true(glimpse, puzzle.sets, puzzle.culprit, puzzle.fault.knob)
   }
 
   lines_in(Glimpse(puzzle.channel, seconds), puzzle.sets, puzzle.culprit, puzzle.fault.knob)
 }
 
+// So no set has two.
+spec fn are_in_order(found: [ChalkLine]) -> Bool {
+  every later in 0..found.size {
+    every earlier in 0..later { found[earlier].witness < found[later].witness }
+  }
+}
+
+// The line is a stretch of an outline that makes its set a witness.
+spec fn ChalkLine.is_true(
+  self,
+  glimpse: Glimpse,
+  sets: [Television],
+  suspect: Int,
+  knob: Knob,
+) -> Bool {
+  any link in glimpse.links(sets, suspect, knob) {
+    link.tells(@witness, glimpse.now) and @follows(link, glimpse.now)
+  }
+}
+
+spec fn ChalkLine.follows(self, link: Link, picture: [Shape]) -> Bool {
+  0 <= link.shape < picture.size
+    and identical(@points, stretch(picture[link.shape].outline, @from, @to))
+}
+
 fn lines_in(glimpse: Glimpse, sets: [Television], suspect: Int, knob: Knob) -> List<ChalkLine> {
-  traces = glimpse.links(sets, suspect, knob)
-    .filter(link => link.is_seen_moving(glimpse.now))
-    .map(link => follow(link, glimpse.now, sets, knob))
+  claim every set: Int {
+    (any line in result { line.witness == set })
+      == (any link in glimpse.links(sets, suspect, knob) { link.tells(set, glimpse.now) })
+  }
+
+  claim are_in_order(result)
+  claim every line in result { line.is_true(glimpse, sets, suspect, knob) }
+
+  links = glimpse.links(sets, suspect, knob)
   var found = List<ChalkLine>()
   for set in 0..sets.size {
-    best = traces.filter(it => it.line.witness == set).min_by(it => it.flaws) else continue
-    found.push(best.line)
+    invariant are_in_order(found)
+    invariant every line in found {
+      line.witness < set and line.is_true(glimpse, sets, suspect, knob)
+    }
+
+    invariant every link in links {
+      if link.witness() < set and link.is_seen_moving(glimpse.now) {
+        any line in found { line.witness == link.witness() }
+      }
+    }
+
+    if best_line(set, links, glimpse.now, sets, knob) is some(line) { found.push(line) }
   }
 
   found
+}
+
+fn best_line(
+  set: Int,
+  links: [Link],
+  picture: [Shape],
+  sets: [Television],
+  knob: Knob,
+) -> ChalkLine? {
+  claim (result is not none) == (any link in links { link.tells(set, picture) })
+  claim if result is some(line) {
+    line.witness == set
+      and (any link in links { link.tells(set, picture) and line.follows(link, picture) })
+  }
+
+  links
+    .filter(link => link.witness() == set and link.is_seen_moving(picture))
+    .map(link => follow(link, picture, sets, knob))
+    .min_by(it => it.flaws)
+    .map(it => it.line)
 }
 
 // The flaws are yes or no, worst first. A finer score would have the chalk flicker between outlines
@@ -52,6 +119,8 @@ fn lines_in(glimpse: Glimpse, sets: [Television], suspect: Int, knob: Knob) -> L
 data Trace { line: ChalkLine, flaws: (Bool, Bool, Bool) }
 
 fn follow(link: Link, picture: [Shape], sets: [Television], knob: Knob) -> Trace {
+  claim result.line.witness == link.there.screen and result.line.follows(link, picture)
+
   (here, there, shape) = (link.here, link.there, picture[link.shape])
   (first, last) = if here.place < there.place { (here, there) } else { (there, here) }
   (from, back) = reach(picture, link.shape, first.place, -1.0, sets[first.screen].screen())
@@ -60,7 +129,7 @@ fn follow(link: Link, picture: [Shape], sets: [Television], knob: Knob) -> Trace
   is_faint = here.break_by(knob, sets[here.screen].screen().center()) < fair_break
   Trace {
     flaws: (cuts_through(shape, points), min(back, on) < fair_strides, is_faint),
-    line: ChalkLine { witness: link.witness(), points },
+    line: ChalkLine { witness: link.witness(), from, to, points },
   }
 }
 

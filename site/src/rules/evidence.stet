@@ -81,18 +81,25 @@ pub fn witnesses(
   seconds: F64,
 ) -> Set<Int> {
   claim are_all_neighbors(sets, suspect, result)
+  spec glimpse = Glimpse(channel, seconds)
+  claim every set: Int {
+    result.has(set)
+      == (any link in glimpse.links(sets, suspect, knob) { link.tells(set, glimpse.now) })
+  }
 
   Glimpse(channel, seconds).witnesses(sets, suspect, knob)
 }
 
 // The suspect is never its own witness, and nor is a set that stands apart from it.
 spec fn are_all_neighbors(sets: [Television], suspect: Int, others: Set<Int>) -> Bool {
-  every other in others {
-    0 <= suspect < sets.size
-      and 0 <= other < sets.size
-      and other != suspect
-      and are_neighbors(sets[suspect], sets[other])
-  }
+  every other in others { is_neighbor(sets, suspect, other) }
+}
+
+spec fn is_neighbor(sets: [Television], suspect: Int, other: Int) -> Bool {
+  0 <= suspect < sets.size
+    and 0 <= other < sets.size
+    and other != suspect
+    and are_neighbors(sets[suspect], sets[other])
 }
 
 // A picture, and the same one a blink later.
@@ -104,9 +111,17 @@ pub fn Glimpse.new(channel: Channel, seconds: F64) -> Glimpse {
 
 fn Glimpse.witnesses(self, sets: [Television], suspect: Int, knob: Knob) -> Set<Int> {
   claim are_all_neighbors(sets, suspect, result)
+  claim every set: Int {
+    result.has(set) == (any link in @links(sets, suspect, knob) { link.tells(set, @now) })
+  }
 
+  links = @links(sets, suspect, knob)
   var found = Set<Int>()
-  for link in @links(sets, suspect, knob) {
+  for i, link in links {
+    invariant every set: Int {
+      found.has(set) == (any before in links[..i] { before.tells(set, @now) })
+    }
+
     if not found.has(link.witness()) and link.is_seen_moving(@now) { found.add(link.witness()) }
   }
 
@@ -119,8 +134,17 @@ pub data Link { shape: Int, here: Sighting, there: Sighting }
 
 pub fn Link.witness(self) -> Int { @there.screen }
 
+// Whether this link makes that set a witness.
+pub spec fn Link.tells(self, set: Int, picture: [Shape]) -> Bool {
+  @there.screen == set and @is_seen_moving(picture)
+}
+
 // The links that a fault in this knob would break, whether or not they can be seen.
 pub fn Glimpse.links(self, sets: [Television], suspect: Int, knob: Knob) -> List<Link> {
+  claim every link in result {
+    link.here.screen == suspect and is_neighbor(sets, suspect, link.there.screen)
+  }
+
   screens = sets.map(set => set.screen().inset(screen_edge))
   nearby = screens[suspect].inset(-longest_hidden)
   var found = List<Link>()

@@ -48,13 +48,14 @@ pub proof fn practice_plays_like_a_job(practice: Practice, job: Progress, move: 
   require identical(practice.round, job.round) and practice.has_hint == job.has_hint
   require move != :next_job
 
-  spec practiced = after_practicing(practice, move)
-  spec worked = progress.after_making(job, move, 0)
-  claim identical(practiced.round, worked.round) and practiced.has_hint == worked.has_hint
+  claim if after_making(practice, job, move) is some((practiced, worked)) {
+    identical(practiced.round, worked.round) and practiced.has_hint == worked.has_hint
+  }
 }
 
-spec fn after_practicing(practice: Practice, move: Move) -> Practice {
-  var after = copy practice
-  after.make(move)
-  after
+fn after_making(practice: Practice, job: Progress, move: Move) -> (Practice, Progress)? {
+  var practiced = copy practice, worked = copy job
+  practiced.make(move)
+  worked.make(move, 0)
+  (practiced, worked)
 }

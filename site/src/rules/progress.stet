@@ -204,7 +204,7 @@ spec fn Progress.is_saved_as(self, saved: Saved) -> Bool {
     and docket.is_closed == @is_closed
 }
 
-pub spec fn after_making(progress: Progress, move: Move, seed: Int) -> Progress {
+spec fn after_making(progress: Progress, move: Move, seed: Int) -> Progress {
   var after = copy progress
   after.make(move, seed)
   after
