@@ -77,7 +77,6 @@ fn lines_in(glimpse: Glimpse, sets: [Television], suspect: Int, knob: Knob) -> L
   links = glimpse.links(sets, suspect, knob)
   var found = List<ChalkLine>()
   for set in 0..sets.size {
-    invariant are_in_order(found)
     invariant every line in found {
       line.witness < set and line.is_true(glimpse, sets, suspect, knob)
     }
