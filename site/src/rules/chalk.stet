@@ -136,14 +136,14 @@ fn follow(link: Link, picture: [Shape], sets: [Television], knob: Knob) -> Trace
 // Returns the place where it stops, and how many strides that took.
 fn reach(picture: [Shape], shape: Int, start: F64, way: F64, screen: Rect) -> (F64, Int) {
   outline = picture[shape].outline
+  (height, margin) = (point_at(outline, start).y, stride * F64(most_strides + 1))
+  band = picture.map(it => it.between(height - margin, height + margin))
   var place = start
   for strides in 0..most_strides {
     next = step(outline, place, way)
     at = point_at(outline, next)
     normal = normal_to(corner(outline, next), corner(outline, next.floor() + 1.0))
-    if not screen.contains(at) or not is_seen(picture, shape, at, normal) {
-      return (place, strides)
-    }
+    if not screen.contains(at) or not is_seen(band, shape, at, normal) { return (place, strides) }
 
     place = next
   }

@@ -36,6 +36,21 @@ pub fn Shape.covers(self, point: Point) -> Bool {
   is_inside
 }
 
+// A shape that covers the same points between these two heights, and is far quicker to ask. It
+// leaves out each corner whose two edges lie wholly above them, or wholly below.
+pub fn Shape.between(self, top: F64, bottom: F64) -> Shape {
+  var outline = List<Point>()
+  for i, corner in @outline {
+    (before, after) =
+      (@outline[(i + @outline.size - 1) % @outline.size], @outline[(i + 1) % @outline.size])
+    is_above = corner.y < top and before.y < top and after.y < top
+    is_below = corner.y > bottom and before.y > bottom and after.y > bottom
+    if not is_above and not is_below { outline.push(corner) }
+  }
+
+  Shape { outline, color: @color, opacity: @opacity }
+}
+
 // The picture is black where no shape covers it. `without` is the place of a shape to leave out.
 pub fn color_at(picture: [Shape], point: Point, without: Int? = none) -> Color {
   var color: Color = 0

@@ -15,3 +15,13 @@ test "a translucent shape tints what's behind it" {
   picture = [Shape { outline, color: 0x0040c8 }, Shape { outline, color: 0xc84000, opacity: 25 }]
   expect color_at(picture, Point(5, 5)) == 0x324096
 }
+
+test "a shape that's cut down to a band covers the same points in it" (corners: List<(u8, u8)>) {
+  shape = Shape { color: 0, outline: corners.map(((x, y)) => Point(F64(x), F64(y))) }
+  cut = shape.between(100, 140)
+  for x in 0..26 {
+    for y in [100.0, 120.5, 140.0] {
+      expect cut.covers(Point(F64(x * 10), y)) == shape.covers(Point(F64(x * 10), y))
+    }
+  }
+}
