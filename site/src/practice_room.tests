@@ -174,3 +174,30 @@ test "on a phone or a laptop, the picture, the knobs and the chalk switch are in
     expect box.y >= 0.0 and box.y + box.height <= F64(height)
   }
 }
+
+test "where the browser can't save, the job in hand still outlasts practice" {
+  set_time_limit(120s)
+  tab = open_shop()
+  tab.store(:local, "logbook", none, is_heard: false)
+  tab.set_storage_full(true)
+  tab.reload()
+  click_all(tab, ["Dismiss", "Set 13", "Turn Vertical down", "Practice", "Show me which"])
+  click_all(tab, ["Turn Zoom up", "Back to the shop"])
+  expect heading(tab) == "Well spotted!" and knobs(tab) == "0 -1 0 0 0"
+}
+
+test "with no seed in the address, practice deals new heaps after a reload" {
+  set_time_limit(120s)
+  tab = open_shop(seed: none)
+  var heaps = Set<Text>()
+  for _ in 0..2 {
+    for step in ["Practice", "Another one"] {
+      tab.click(step)
+      heaps.add("{tab.bounding_boxes(css(".set"))}")
+    }
+
+    tab.reload()
+  }
+
+  expect heaps.size == 4
+}
