@@ -66,7 +66,7 @@ h1 {
   flex: 1;
   margin: 0;
   color: var(--cream);
-  font-size: 1.7rem;
+  font-size: 1.35rem;
   line-height: 1.05;
 }
 
@@ -89,8 +89,6 @@ main.practice > div.shop-window { box-shadow: 0 0 0 3px var(--mint) }
     gap: 0.5rem;
     padding: 0.5rem;
   }
-
-  h1 { font-size: 1.35rem }
 }
 
 @media (max-height: 30rem) and (orientation: landscape) {

@@ -201,3 +201,14 @@ test "with no seed in the address, practice deals new heaps after a reload" {
 
   expect heaps.size == 4
 }
+
+test "on a phone that's held sideways, the certificate's Practice isn't hidden once it has the focus" {
+  set_time_limit(120s)
+  tab = open_shop(book: eleven)
+  tab.resize(667, 375)
+  click_all(tab, ["Show me which", "Melt the frames", "Close the shop"])
+  tab.press("shift+tab")
+  wait(1s)
+  (practice, tomorrow) = (tab.bounding_box("Practice"), tab.bounding_box("Open up tomorrow"))
+  expect tab.is_focused("Practice") and 0.0 <= practice.y <= tomorrow.y - practice.height
+}

@@ -85,3 +85,5 @@ i {
   bottom: 0;
   box-shadow: 0 1.25rem 0 1.5rem var(--background);
 }
+
+.certificate :global(.small) { scroll-margin-bottom: 5rem }
