@@ -16,7 +16,7 @@ If your device asks for reduced motion, the film starts paused.
 
 **Chalk the lines** draws the evidence. Each neighbor that shows up the fault gets one line, which follows an outline from its screen, over the frames, to where that outline ought to run in the faulty one. Chalk moves with the film and not with the knobs, and while the film is paused the bench names those neighbors. On a job, it's offered only after the melt, along with **Put the frames back**. Both switches belong to the tab, and are off for each new puzzle, each change of room and after a reload.
 
-**Practice** is offered at every stage of a job, and on the day's certificate. There you choose the kind of fault, its size and the channel, and those choices last until a reload. Entering, changing a choice or pressing "Another one" deals a new puzzle. It plays like a job, but chalk is offered throughout, and switching it on during the search points out the set. Practice belongs to its tab, and is never scored or saved. With `?seed=`, the same presses give the same practice puzzles, which aren't the shop's. The pause carries between rooms, and each film starts at its opening picture.
+**Practice** is offered at every stage of a job, and on the day's certificate. While the scorecard is empty, the bench suggests it. There you choose the kind of fault, its size and the channel, and those choices last until a reload. Entering, changing a choice or pressing "Another one" deals a new puzzle. It plays like a job, but chalk is offered throughout, and switching it on during the search points out the set. Practice belongs to its tab, and is never scored or saved. With `?seed=`, the same presses give the same practice puzzles, which aren't the shop's. The pause carries between rooms, and each film starts at its opening picture.
 
 It's written in Stet, whose pages are experimental. This one has only been tried in Chromium.
 
@@ -62,18 +62,34 @@ A browser has no lock on its storage, so of two moves that two tabs make within 
 
 One right first pick counts as noticing, even if it was luck, and it stays on the scorecard. Always picking the fourth set is right about one time in six.
 
+**The chalk tells the truth.** It's proved that in any picture each witness has exactly one line, that no other set has any, that they come in rising order, and that each is cut from an outline that makes its set a witness. That the cut lies on the outline and reaches into both screens is only tested.
+
+A line stops short where its outline goes behind something on a screen. Where a witness has several outlines, the chalk prefers one that can be seen for a fair way, and then one that the fault plainly breaks. There's one known flaw: a ring's outline includes an unseen cut from its outside to its inside, and about one telling outline in 10,000 takes that cut behind the frames. The chalk follows it only if the witness has no other. Ruling it out would change what a few seeds deal.
+
+**Practice never changes the scorecard or the job in hand, and that job has no chalk before its melt.** It's proved that:
+
+- Entering, playing, chalking and leaving practice all leave the tab's job and logbook as they were, and the code that saves a move is never run in practice.
+- In the shop, there are no chalk lines to draw until the job is melted.
+- Both switches are off for each new puzzle and each change of room.
+
+That Start over can't be reached from practice is only tested.
+
+**A practice puzzle keeps every rule of a job's.** What's proved above of one faulty set, its cure and its evidence holds in both rooms. It's also proved that a practice puzzle is of the kind, size and channel that are chosen, and that each move does to it what it would do to a job. That a seed's practice puzzles differ from each other and from the shop's is only tested.
+
 The proofs are about calls that return, and say nothing of what's drawn. Those about Start over and sound rely on Stet's experimental model of a page. These are only tested:
 
 - The painting. Pixels are read back and compared with the film's shapes, for each knob's fault on each channel, before and after its cure. On a few puzzles, they're also read while the film plays, on the next job and after the melt. The smallest faults are only checked to change some pixels.
+- The painting of the chalk, which is read back on each channel, and that the melt leaves no dark line where cabinets met.
 - That the page deals from the saved logbook, starts each film on its opening picture, and rests it on the one that's chosen for a pause.
 - That the page saves each move, hears other tabs, and wipes the job in hand with the scorecard.
 - Writing and reading the saved text, which includes opening a scorecard that has no job with it, and keeping one whose job is damaged.
+- That other tabs don't disturb practice, and that leaving it catches up with them.
 - The controls, the words, the ranks and the stacking of the heap.
 
-No test listens to the sounds, or says that a person can see the smallest faults.
+No test listens to the sounds, looks at the score table's rows under the pointer, or says that a person can see the smallest faults.
 
 ## The code
 
-In site/src, rules/ has the rules and their claims, with the job in hand in progress.stet, channels/ has the films as lists of shapes, and paint/ puts them on the canvas. game.stet has the state and saves it, and the files beside it have the views.
+In site/src, rules/ has the rules and their claims, with the job in hand in progress.stet and a tab's room and switches in tab.stet, channels/ has the films as lists of shapes, and paint/ puts them on the canvas. game.stet has the state and saves it, and the files beside it have the views.
 
-The page uses Stet's look, icons, data table, dialogs and tooltips. It leaves out widgets/shortcuts, since its only keys belong to the focused knob, and widgets/toasts, since its messages belong on the bench and mustn't cover the picture. The knobs are written by hand, as no part turns.
+The page uses Stet's look, icons, data table, dialogs and tooltips. It leaves out widgets/shortcuts, since its only keys belong to the focused knob, and widgets/toasts, since its messages belong on the bench and mustn't cover the picture. The switches and the practice room's lists are the browser's own, which need no widget. The knobs are written by hand, as no part turns.
