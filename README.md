@@ -74,7 +74,7 @@ A line stops short where its outline goes behind something on a screen. Where a 
 
 That Start over can't be reached from practice is only tested.
 
-**A practice puzzle keeps every rule of a job's.** What's proved above of one faulty set, its cure and its evidence holds in both rooms. It's also proved that a practice puzzle is of the kind, size and channel that are chosen, and that each move does to it what it would do to a job. That a seed's practice puzzles differ from each other and from the shop's is only tested.
+**A practice puzzle keeps every rule of a job's.** What's proved above of one faulty set, its cure and its evidence holds in both rooms. It's also proved that a practice puzzle is of the kind, size and channel that are chosen, and that a pick, a turn, a hint or a melt does to it what it would do to a job. That the page passes those moves on, and that a seed's practice puzzles differ from each other and from the shop's, is only tested.
 
 The proofs are about calls that return, and say nothing of what's drawn. Those about Start over and sound rely on Stet's experimental model of a page. These are only tested:
 
