@@ -14,7 +14,9 @@ An address such as `/?seed=9` repeats its puzzles. Opening or reloading it repla
 
 If your device asks for reduced motion, the film starts paused.
 
-**Chalk the lines** draws the evidence. Each neighbor that shows up the fault gets one line, which follows an outline from its screen, over the frames, to where that outline ought to run in the faulty one. Chalk moves with the film and not with the knobs, and while the film is paused the bench names those neighbors. On a job, it's offered only after the melt, along with **Put the frames back**. Both switches belong to the tab, and are off for each new puzzle, each change of room and after a reload.
+**Step back** and **Step on** go through a paused film, at every stage of a job and in practice. Its time is between them, counted within the film's 24 seconds to the nearest hundredth, so what would round to 24.00 s is "0.00 s". A step is a quarter of a second, and goes round the loop both ways. Every paused picture has to have two witnesses (see below), so a step passes over those that don't, by more whole quarters. A step one way and then the other gives the very picture that you left, and "Play" goes on from the one that's shown. Stepping belongs to its tab, makes no sound, and neither saves anything nor begins a job. A new puzzle, a change of room and a reload start at the opening picture. Like "Play", the buttons are out of reach while the day's certificate covers the window.
+
+**Chalk the lines** draws the evidence. Each neighbor that shows up the fault gets one line, which follows an outline from its screen, over the frames, to where that outline ought to run in the faulty one. Chalk moves with the film and not with the knobs, and while the film is paused the bench names those neighbors. Just those sets then show their numbers, clear of their screens. On a job, it's offered only after the melt, along with **Put the frames back**. Both switches belong to the tab, and are off for each new puzzle, each change of room and after a reload.
 
 **Practice** is offered at every stage of a job, and on the day's certificate. While the scorecard is empty, the bench suggests it. There you choose the kind of fault, its size and the channel, and those choices last until a reload. Entering, changing a choice or pressing "Another one" deals a new puzzle. It plays like a job, but chalk is offered throughout, and switching it on during the search points out the set. Practice belongs to its tab, and is never scored or saved. With `?seed=`, the same presses give the same practice puzzles, which aren't the shop's. The pause carries between rooms, and each film starts at its opening picture.
 
