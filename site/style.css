@@ -42,8 +42,11 @@ main {
   grid-area: scores;
 }
 
-.bench {
+.controls {
+  display: grid;
   grid-area: bench;
+  grid-template-columns: minmax(0, 1fr);
+  gap: 0.5rem;
 }
 
 main > header {

@@ -7,6 +7,7 @@ import ./practice_room { PracticeButton, PracticeChoices }
 import ./scorecard { Certificate, Scorecard }
 import ./shop_window { ShopWindow }
 import ./sound
+import ./stepper { Stepper }
 
 // No handler starts over without asking, and only these four save anything.
 claim before game.start_over() { dialog.confirm returned true }
@@ -48,7 +49,11 @@ view Page() {
       </button>
     </header>
     <ShopWindow/>
-    <Bench key={game.practice_number}/>
+    // The stepper is above the bench, so that it stays put as the bench's words change.
+    <div class="controls">
+      if game.is_paused { <Stepper/> }
+      <Bench key={game.practice_number}/>
+    </div>
     if game.is_practicing { <PracticeChoices/> } else { <Scorecard/> }
     if game.is_closed { <Certificate/> }
     <dialog.ConfirmDialog/>

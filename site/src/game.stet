@@ -3,6 +3,7 @@ import router
 import storage
 import ./rules/fault { Knob }
 import ./rules/logbook { Job, Logbook, jobs_per_day }
+import ./rules/playhead { Playhead, Way }
 import ./rules/practice { Choices }
 import ./rules/progress { Move, Progress }
 import ./rules/saved { Saved }
@@ -45,7 +46,8 @@ pub var shows_original = false
 pub live shown = if @shows_original { @round.as_found() } else { @round }
 
 pub var is_paused = prefers_stillness()
-pub var film_seconds = @round.puzzle.opening
+pub var playhead = Playhead(@round.puzzle.opening)
+pub live film_seconds = @playhead.seconds()
 pub live chalk_lines = @this_tab.chalk_lines(@film_seconds)
 
 // However the film came to be still, the picture that it rests on says which set is wrong.
@@ -64,15 +66,19 @@ task keep_time {
     // A hidden tab gets no frames, so a long gap counts as a short one.
     seconds = min(now - last_frame, 250.0) / 1000.0
     last_frame = now
-    if not @is_paused { @film_seconds += seconds }
+    if not @is_paused { @playhead = Playhead(@film_seconds + seconds) }
     if @round.phase == :revealed { @melted = min(@melted + seconds / melt_seconds, 1.0) }
   }
 }
 
 pub fn toggle_pause() {
   @is_paused = not @is_paused
-  if @is_paused { @film_seconds = @round.puzzle.still_from(@film_seconds) }
+  if @is_paused {
+    @playhead = Playhead(@round.puzzle.still_from(@film_seconds))
+  }
 }
+
+pub fn step(way: Way) { @playhead = @playhead.stepped(@round.puzzle, way) }
 
 task start { save_opening() }
 
@@ -107,7 +113,7 @@ fn show(take now: Progress) {
 }
 
 fn start_film() {
-  (@film_seconds, @melted, @shows_original) = (@round.puzzle.opening, 0.0, false)
+  (@playhead, @melted, @shows_original) = (Playhead(@round.puzzle.opening), 0.0, false)
 }
 
 fn skip_the_melt_if_asked() {

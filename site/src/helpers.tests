@@ -45,6 +45,12 @@ pub fn switches(tab: BrowserTab) -> List<Text> {
 
 pub fn chalk_words(tab: BrowserTab) -> Text { tab.texts(css(".chalk [role=status]")).join("") }
 
+pub fn film_time(tab: BrowserTab) -> Text { tab.texts(css(".stepper [role=status]")).join("") }
+
+pub fn step_on(tab: BrowserTab, times: Int) {
+  for _ in 0..times { tab.click("Step on") }
+}
+
 pub fn progress(tab: BrowserTab) -> Text { tab.texts(css(".progress")).join("") }
 
 pub fn knobs(tab: BrowserTab) -> Text { tab.texts(css(".dial text")).join(" ") }

@@ -1,7 +1,9 @@
 // These read pixels back from the canvas, and compare them with the film's own shapes.
 import test_tabs { BrowserTab, css, wait }
 import ./channels/channel { Channel }
-import ./helpers { chalk_words, first_puzzle, heading, open_shop, repair, set_label, switches }
+import ./helpers {
+  chalk_words, film_time, first_puzzle, heading, open_shop, repair, set_label, step_on, switches,
+}
 import ./rules/chalk as chalk_rules { ChalkLine }
 import ./rules/evidence { witnesses }
 import ./rules/fault { Kind, Knob }
@@ -566,4 +568,38 @@ test "the chalk from practice doesn't follow the player back to a job that isn't
   expect lines_drawn(tab, puzzle, puzzle.opening) >= 2
   tab.click("Back to the shop")
   expect lines_drawn(tab, job, job.opening) == 0 and lines_drawn(tab, puzzle, puzzle.opening) == 0
+}
+
+// A grid of pixels, all over the heap.
+fn many_pixels(tab: BrowserTab) -> List<(Int, Int, Int)> {
+  wait(500ms)
+  scale = canvas_scale(tab)
+  List.filled_by(120, i => {
+    pixel(tab, Point(120.0 + 72.0 * F64(i % 12), 200.0 + 64.0 * F64(i / 12)), scale)
+  })
+}
+
+test "steps paint the picture at their time, and as many back paint the first one again" {
+  set_time_limit(180s)
+  (tab, puzzle) = (open_shop(), first_puzzle())
+  at_first = many_pixels(tab)
+  expect film_time(tab) == "0.00 s"
+  step_on(tab, 3)
+  expect many_pixels(tab) != at_first and film_time(tab) == "0.75 s" and tab.is_visible("Play")
+  expect_just_the_culprit_is_out(tab, puzzle, 0.75)
+  for _ in 0..3 { tab.click("Step back") }
+  expect many_pixels(tab) == at_first and film_time(tab) == "0.00 s"
+}
+
+test "a late set is just as late in a picture that's stepped to, back across the loop's join" {
+  set_time_limit(120s)
+  (book, seed, puzzle) = job_on(:orbit, :timing)
+  tab = open_shop(seed: seed, book: book)
+  expect film_time(tab) == "0.49 s"
+
+  // The two quarters before the opening have a lone witness.
+  tab.click("Step back")
+  wait(500ms)
+  expect film_time(tab) == "23.74 s"
+  expect_just_the_culprit_is_out(tab, puzzle, puzzle.opening - 0.75)
 }

@@ -1,0 +1,15 @@
+/* The time has a column of its own width, so the buttons don't move under the pointer. */
+.stepper {
+  display: grid;
+  grid-template-columns: 1fr 4.5rem 1fr;
+  align-items: center;
+}
+
+/* Quick taps are steps, and not a zoom. */
+button { touch-action: manipulation }
+
+span {
+  color: var(--cream);
+  font-variant-numeric: tabular-nums;
+  text-align: center;
+}
