@@ -2,7 +2,6 @@
 import icons { Icon }
 import ./game
 import ./knob { RotaryKnob }
-import ./rules/chalk { ChalkLine }
 import ./rules/fault { Knob }
 import ./rules/round { Finding, Round, most_picks }
 
@@ -125,21 +124,18 @@ view Reading(label: Str, round: Round, is_original: Bool) {
   </button>
 }
 
-// The witnesses change too quickly to name while the film plays.
 view ChalkSwitch() {
   <div class="chalk">
     <Switch label="Chalk the lines" is_on={game.has_chalk} on.flip={game.switch_chalk(value)}/>
     <div role="status">
-      if game.has_chalk and game.is_paused {
-        "Follow the chalk to Sets {listed(game.chalk_lines)}."
-      }
+      if not game.named_sets.is_empty() { "Follow the chalk to Sets {listed(game.named_sets)}." }
     </div>
   </div>
 }
 
 // A paused picture has two witnesses or more.
-fn listed(lines: [ChalkLine]) -> Text {
-  var numbers = lines.map(line => "{line.witness + 1}")
+fn listed(sets: [Int]) -> Text {
+  var numbers = sets.map(set => "{set + 1}")
   last = numbers.pop() else panic("a paused picture has witnesses")
   "{numbers.join(", ")} and {last}"
 }

@@ -50,6 +50,13 @@ pub var playhead = Playhead(@round.puzzle.opening)
 pub live film_seconds = @playhead.seconds()
 pub live chalk_lines = @this_tab.chalk_lines(@film_seconds)
 
+// The sets that the chalk leads to. They change too quickly to name while the film plays.
+pub live named_sets: List<Int> = if @is_paused {
+  @chalk_lines.map(line => line.witness)
+} else {
+  []
+}
+
 // However the film came to be still, the picture that it rests on says which set is wrong.
 tested claim if @is_paused { @round.puzzle.is_clear_at(@film_seconds) }
 

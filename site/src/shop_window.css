@@ -16,6 +16,7 @@ canvas {
 .over,
 .set,
 .brackets,
+.set-number,
 .sticker {
   position: absolute;
 }
@@ -56,6 +57,27 @@ canvas {
   translate: -50% -15%;
   rotate: -3deg;
   animation: stamp 0.2s ease-out;
+}
+
+/* A number hangs from its screen's edge. It shrinks with the window, so it can't reach the next. */
+.set-number {
+  top: calc(100% + 0.2cqw);
+  right: 0;
+  min-width: 1.2em;
+  padding: 0 0.1em;
+  border-radius: 0.3em;
+  background: #10081c;
+  box-shadow: inset 0 0 0 1px #ffc85766;
+  color: var(--amber);
+  font: 700 min(2.8cqw, 9px + 0.7cqw) / 1.1 var(--font-sans);
+  text-align: center;
+}
+
+.set-number.beside {
+  top: 50%;
+  right: auto;
+  left: calc(100% + 0.2cqw);
+  translate: 0 -50%;
 }
 
 /* Only the corners are marked, since a line along the edges would hide the seam. */

@@ -5,6 +5,7 @@ import ./paint/chalk
 import ./paint/film
 import ./paint/scenery { Scenery, prepare }
 import ./rules/geometry { Rect, window_height, window_width }
+import ./rules/heap { Television }
 
 // The canvas has enough pixels to fill the browser's window sharply, up to a limit.
 fn density() -> F64 {
@@ -41,6 +42,7 @@ pub view ShopWindow() {
     } else {
       puzzle = game.round.puzzle
       <Over box={puzzle.sets[puzzle.culprit].cabinet}><div class="brackets"></div></Over>
+      for set in game.named_sets { <SetNumber set={set} television={puzzle.sets[set]}/> }
     }
   </div>
 }
@@ -56,6 +58,13 @@ view Over(box: Rect, children: view()) {
   >
     children()
   </div>
+}
+
+// The number goes on the thick part of the frame, among the set's controls.
+view SetNumber(set: Int, television: Television) {
+  <Over box={television.screen()}>
+    <span class="set-number" class.beside={television.model.side > 0.0}>"{set + 1}"</span>
+  </Over>
 }
 
 // A cleared set's button stays enabled, so that it keeps the keyboard's focus.
