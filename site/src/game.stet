@@ -85,7 +85,12 @@ pub fn toggle_pause() {
   }
 }
 
-pub fn step(way: Way) { @playhead = @playhead.stepped(@round.puzzle, way) }
+pub fn step(way: Way) {
+  claim play never called
+  claim never uses sound.play
+
+  @playhead = @playhead.stepped(@round.puzzle, way)
+}
 
 task start { save_opening() }
 
