@@ -39,11 +39,14 @@ It's written in Stet, whose pages are experimental. This one has only been tried
 - The evidence never lapses for as long as a quarter of a second.
 - The picture that it opens on has two witnesses. That's the still that you see if the film starts paused.
 - The picture that's chosen for a pause has two witnesses. It's the one that you paused on, if that has two.
+- A step from a picture that has two witnesses leads to one that has two.
 - A witness is always another set, which borders the faulty one.
 
-The first three hold because the evidence is checked on every deal, which tries sets and heaps until one passes, and the fourth because it's checked on every pause. Finding the outlines that make a witness is only tested, and so are which cabinets count as bordering, that a deal ends, and that any other pause skips just to the next moment with two.
+The first three hold because the evidence is checked on every deal, which tries sets and heaps until one passes, and the next two because it's checked on every pause and every step. Finding the outlines that make a witness is only tested, and so are which cabinets count as bordering, that a deal ends, and that any other pause skips just to the next moment with two.
 
 So "always evidence" means in every round and on every paused picture. A brief lapse while the film plays is allowed. About one deal in eight has one, and a lone witness has been seen to last nearly 3 s.
+
+**A step can be taken back.** It's proved that from any picture with two witnesses, a step either way and then one the other way gives the very same time. It's also proved that a step goes by whole quarters to the nearest such picture that way round the loop, and that it makes no move in the game and no sound. It would stay put only if none of the other 95 quarters had two witnesses. In 96 deals, at least 62 always did, and the longest step was 2.25 s. Turning those quarters into seconds, the time that's shown, and that a step leaves what's saved and other tabs alone are only tested.
 
 **Each job follows the logbook.** It's proved that the channels take turns, and that a puzzle's fault is of a kind that has come up least, at the size worked out for that kind. Working out that size is only tested: it goes two sizes down after a fault is noticed, and one up after a miss.
 
@@ -78,11 +81,12 @@ That Start over can't be reached from practice is only tested.
 
 **A practice puzzle keeps every rule of a job's.** What's proved above of one faulty set, its cure and its evidence holds in both rooms. It's also proved that a practice puzzle is of the kind, size and channel that are chosen, and that a pick, a turn, a hint or a melt does to it what it would do to a job. That the page passes those moves on, and that a seed's practice puzzles differ from each other and from the shop's, is only tested.
 
-The proofs are about calls that return, and say nothing of what's drawn. Those about Start over and sound rely on Stet's experimental model of a page. These are only tested:
+The proofs are about calls that return, and say nothing of what's drawn. Those about Start over, sound and a step's making no move rely on Stet's experimental model of a page. These are only tested:
 
 - The painting. Pixels are read back and compared with the film's shapes, for each knob's fault on each channel, before and after its cure. On a few puzzles, they're also read while the film plays, on the next job and after the melt. The smallest faults are only checked to change some pixels.
 - The painting of the chalk, which is read back on each channel, and that the melt leaves no dark line where cabinets met.
-- That the page deals from the saved logbook, starts each film on its opening picture, and rests it on the one that's chosen for a pause.
+- That the page deals from the saved logbook, starts each film on its opening picture, and rests it on the one that's chosen for a pause or a step.
+- That just the sets that the bench names show their numbers, and on two heaps, that those are clear of every screen.
 - That the page saves each move, hears other tabs, and wipes the job in hand with the scorecard.
 - Writing and reading the saved text, which includes opening a scorecard that has no job with it, and keeping one whose job is damaged.
 - That other tabs don't disturb practice, and that leaving it catches up with them.
@@ -92,6 +96,6 @@ No test listens to the sounds, looks at the score table's rows under the pointer
 
 ## The code
 
-In site/src, rules/ has the rules and their claims, with the job in hand in progress.stet and a tab's room and switches in tab.stet, channels/ has the films as lists of shapes, and paint/ puts them on the canvas. game.stet has the state and saves it, and the files beside it have the views.
+In site/src, rules/ has the rules and their claims, with the job in hand in progress.stet, a tab's room and switches in tab.stet and stepping in playhead.stet, channels/ has the films as lists of shapes, and paint/ puts them on the canvas. game.stet has the state and saves it, and the files beside it have the views.
 
 The page uses Stet's look, icons, data table, dialogs and tooltips. It leaves out widgets/shortcuts, since its only keys belong to the focused knob, and widgets/toasts, since its messages belong on the bench and mustn't cover the picture. The switches and the practice room's lists are the browser's own, which need no widget. The knobs are written by hand, as no part turns.
