@@ -36,17 +36,17 @@ It's written in Stet, whose pages are experimental. This one has only been tried
 **A fault goes only where there's evidence.** A neighbor is a *witness* while a visible, moving outline runs between its screen and the faulty one, in a way that this kind of fault would break. The 24-second film is examined at 97 evenly spaced moments. It's proved of every puzzle that:
 
 - At least 65 of those moments have two or more witnesses at once, and all of them have one.
-- The evidence never lapses for as long as a quarter of a second.
+- The film never goes a quarter of a second with no witness at all.
 - The picture that it opens on has two witnesses. That's the still that you see if the film starts paused.
 - The picture that's chosen for a pause has two witnesses. It's the one that you paused on, if that has two.
 - A step from a picture that has two witnesses leads to one that has two.
 - A witness is always another set, which borders the faulty one.
 
-The first three hold because the evidence is checked on every deal, which tries sets and heaps until one passes, and the next two because it's checked on every pause and every step. Finding the outlines that make a witness is only tested, and so are which cabinets count as bordering, that a deal ends, and that any other pause skips just to the next moment with two.
+The evidence is checked on every deal, pause and step, which is why these hold. A deal tries sets and heaps until one passes. Finding the outlines that make a witness is only tested. So are which cabinets count as bordering, that a deal ends, and that a pause with too few witnesses skips only to the next moment with two.
 
-So "always evidence" means in every round and on every paused picture. A brief lapse while the film plays is allowed. About one deal in eight has one, and a lone witness has been seen to last nearly 3 s.
+So "always evidence" means in every round and on every paused picture. While the film plays, it can have fewer than two witnesses for about 3 s, and about one deal in eight has an instant with none.
 
-**A step can be taken back.** It's proved that from any picture with two witnesses, a step either way and then one the other way gives the very same time. It's also proved that a step goes by whole quarters to the nearest such picture that way round the loop, and that it makes no move in the game and no sound. It would stay put only if none of the other 95 quarters had two witnesses. In 96 deals, at least 62 always did, and the longest step was 2.25 s. Turning those quarters into seconds, the time that's shown, and that a step leaves what's saved and other tabs alone are only tested.
+**A step can be taken back.** It's proved that from any picture with two witnesses, a step either way and then one the other way gives the very same time. It's also proved that a step goes to the nearest quarter in its direction that has two witnesses, and makes no sound. It would stay put only if no other quarter had two. In 2,000 deals, at least 61 of the 96 quarters did, and the longest step was 3.25 s. Turning quarters into seconds and showing the time are only tested, and so is that a step leaves the job, the scorecard and other tabs alone.
 
 **Each job follows the logbook.** It's proved that the channels take turns, and that a puzzle's fault is of a kind that has come up least, at the size worked out for that kind. Working out that size is only tested: it goes two sizes down after a fault is noticed, and one up after a miss.
 
@@ -59,21 +59,21 @@ The smallest sizes are meant to be beyond most eyes, so that everyone finds a li
 - However much a tab has missed, its move does what it would in the tab that saved last. A move that was meant for another job does nothing.
 - Only a pick, a turn or a melt makes a sound.
 
-A browser has no lock on its storage, so of two moves that two tabs make within a few milliseconds, one may be lost.
+**A job is scored once, whatever you reload and whichever tab you use.** It's proved that your first pick, or "Show me which", settles whether the job is spotted. It's also proved that a melt adds that job's one line to the logbook, that no other move adds any, and that no move or reload takes a line off. Start over does wipe them, in every tab.
 
-**No reload and no other tab changes a score.** It's proved that the move that begins a job settles whether it's spotted, that only a melt adds to the logbook, by that job's one line, and that no move or reload takes a line off.
+Both of those rules cover only what the browser has kept. A reload loses any jobs that it couldn't save, and a logbook that can't be read gives a blank scorecard. If two tabs move within a few milliseconds, one move may be lost.
 
 **The scorecard is honest.** It's proved that a round gives one line for the logbook, with its fault's kind, the size of the error that you were searching for, and whether your repair was seamless. The line says noticed only if your first pick was right. It's also proved that the figure worked out for each kind is the smallest of those logged as noticed, and that Start over wipes nothing until you've said yes. Showing those figures is only tested.
 
 One right first pick counts as noticing, even if it was luck, and it stays on the scorecard. Always picking the fourth set is right about one time in six.
 
-**The chalk tells the truth.** It's proved that in any picture each witness has exactly one line, that no other set has any, that they come in rising order, and that each is cut from an outline that makes its set a witness. That the cut lies on the outline and reaches into both screens is only tested.
+**The chalk tells the truth.** It's proved that in any picture each witness has exactly one line, that no other set has any, and that each line is taken from an outline that makes its set a witness. That it's the right stretch of that outline, and reaches into both screens, is only tested.
 
 A line stops short where its outline goes behind something on a screen. Where a witness has several outlines, the chalk prefers one that can be seen for a fair way, and then one that the fault plainly breaks. There's one known flaw: a ring's outline includes an unseen cut from its outside to its inside, and about one telling outline in 10,000 takes that cut behind the frames. The chalk follows it only if the witness has no other. Ruling it out would change what a few seeds deal.
 
 **Practice never changes the scorecard or the job in hand, and that job has no chalk before its melt.** It's proved that:
 
-- Entering, playing, chalking and leaving practice all leave the tab's job and logbook as they were, and the code that saves a move is never run in practice.
+- Entering, playing, chalking and leaving practice make no move on the job in hand, and leave the logbook as it was. No practice move is saved.
 - In the shop, there are no chalk lines to draw until the job is melted.
 - Both switches are off for each new puzzle and each change of room.
 
@@ -81,7 +81,7 @@ That Start over can't be reached from practice is only tested.
 
 **A practice puzzle keeps every rule of a job's.** What's proved above of one faulty set, its cure and its evidence holds in both rooms. It's also proved that a practice puzzle is of the kind, size and channel that are chosen, and that a pick, a turn, a hint or a melt does to it what it would do to a job. That the page passes those moves on, and that a seed's practice puzzles differ from each other and from the shop's, is only tested.
 
-The proofs are about calls that return, and say nothing of what's drawn. Those about Start over, sound and a step's making no move rely on Stet's experimental model of a page. These are only tested:
+**What no proof covers.** The proofs don't rule out a crash or a hang, and say nothing of what's drawn. Those about Start over and sound rely on Stet's experimental model of a page. These are only tested:
 
 - The painting. Pixels are read back and compared with the film's shapes, for each knob's fault on each channel, before and after its cure. On a few puzzles, they're also read while the film plays, on the next job and after the melt. The smallest faults are only checked to change some pixels.
 - The painting of the chalk, which is read back on each channel, and that the melt leaves no dark line where cabinets met.
