@@ -1,5 +1,5 @@
 import test_tabs { css, wait }
-import ./helpers { first_puzzle, heading, open_shop, set_label }
+import ./helpers { first_puzzle, heading, knobs, open_shop, progress, repair, set_label }
 import ./rules/logbook { Job, Logbook }
 
 with test_tabs
@@ -83,4 +83,42 @@ test "on short and narrow screens, each stage of a job opens with its heading in
     box = tab.bounding_box(css(if step == "Close the shop" { "dialog h2" } else { ".bench h2" }))
     expect box.y >= 0.0 and box.y + box.height <= F64(height)
   }
+}
+
+test "the picture is large enough to play a job on, in narrow windows as in roomy ones" {
+  set_time_limit(120s)
+  (width, height, least) = each(
+    (412, 380, 206.0),
+    (500, 490, 250.0),
+    (683, 650, 342.0),
+    (360, 310, 200.0),
+    (320, 180, 200.0),
+    (1280, 800, 872.0),
+    (844, 390, 448.5),
+    (390, 844, 374.0),
+  )
+  (tab, puzzle) = (open_shop(), first_puzzle())
+  tab.resize(width, height)
+  expect tab.bounding_box(css("canvas")).width >= least
+  tab.click(set_label(puzzle))
+  repair(tab, puzzle)
+  tab.click("Melt the frames")
+  expect heading(tab) == "Seamless!"
+  wait(1s)
+  tab.click("Next job")
+  expect progress(tab) == "Day 1, job 2 of 12"
+}
+
+test "in a phone's split screen, the whole picture is in sight while a knob is turned" {
+  tab = open_shop()
+  tab.resize(412, 380)
+  tab.click("Show me which")
+  for label in ["Turn Horizontal up", "Turn Timing down"] {
+    tab.click(label)
+    (picture, button) = (tab.bounding_box(css("canvas")), tab.bounding_box(label))
+    expect picture.width >= 206.0 and not picture.overlaps(button)
+    expect [picture, button].all(box => box.y >= 0.0 and box.y + box.height <= 380.0)
+  }
+
+  expect knobs(tab) == "+1 0 0 0 -1"
 }
