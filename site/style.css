@@ -33,7 +33,7 @@ main {
   background: none;
 }
 
-.shop-window {
+.stage {
   grid-area: window;
 }
 
@@ -65,6 +65,15 @@ main dialog {
   background: var(--background);
 }
 
+@media (max-width: 22rem), (max-height: 19rem) {
+  main dialog {
+    max-width: calc(100% - 1rem);
+    max-height: calc(100% - 1rem);
+    margin: auto;
+    padding: 0.75rem;
+  }
+}
+
 h1 {
   flex: 1;
   margin: 0;
@@ -83,28 +92,61 @@ h1 small {
 /* The practice room is trimmed in mint, so that it's never taken for the shop. */
 .practice h1 { color: var(--mint) }
 
-main.practice > div.shop-window { box-shadow: 0 0 0 3px var(--mint) }
-
-/* On an upright screen the bench goes under the window, which stays in sight of the knobs. */
-@media (max-width: 52rem) and (orientation: portrait), (max-aspect-ratio: 4 / 5) {
-  main {
-    grid-template: "title" "window" "bench" "scores" / minmax(0, 64dvh);
-    gap: 0.5rem;
-    padding: 0.5rem;
-  }
-}
-
-@media (max-height: 30rem) and (orientation: landscape) {
-  main {
-    grid-template-columns: minmax(0, calc((100dvh - 1rem) * 1.2)) 20rem;
-    gap: 0.5rem;
-    padding: 0.5rem;
-  }
-}
+main.practice div.shop-window { box-shadow: 0 0 0 3px var(--mint) }
 
 @media (orientation: landscape) {
-  main > div.shop-window {
+  .stage {
     position: sticky;
     top: 0.5rem;
+  }
+}
+
+/* The picture needs half the width of the largest that would fit the screen, and 200 px at least.
+   Each of the next two layouts takes over where the one before couldn't leave it that much, beside
+   the bench, the gaps and a scroll bar. The first has a narrower bench. */
+@media (max-height: 30rem) and (orientation: landscape),
+  (max-width: calc(25.5rem + 18px + max(200px, min(50vw, 60vh)))) {
+  main {
+    grid-template-columns: minmax(0, max(200px, (100dvh - 1rem) * 1.2)) 20rem;
+    gap: 0.5rem;
+    padding: 0.5rem;
+  }
+}
+
+/* On an upright or narrow screen, the bench goes under the window. */
+@media (max-width: 52rem) and (orientation: portrait),
+  (max-aspect-ratio: 4 / 5),
+  (max-width: calc(21.5rem + 18px + max(200px, min(50vw, 60vh)))) {
+  :root { --picture-width: max(200px, 64dvh) }
+
+  main {
+    display: flex;
+    flex-direction: column;
+    gap: 0.5rem;
+    align-items: stretch;
+    max-width: calc(max(var(--picture-width), 22rem) + 1rem);
+    margin-inline: auto;
+    padding: 0.5rem;
+  }
+
+  .stage { position: static }
+
+  .stage > .shop-window {
+    max-width: var(--picture-width);
+    margin-inline: auto;
+  }
+
+  /* The knobs are a scroll away here, so the window stays in sight if that leaves room for them. */
+  @media (orientation: landscape) and (min-height: 19rem) {
+    html { scroll-padding-top: calc(var(--picture-width) / 1.2 + 0.5rem) }
+
+    .stage {
+      position: sticky;
+      top: 0;
+      z-index: 1;
+      margin: -0.25rem -0.5rem;
+      padding: 0.25rem 0.5rem;
+      background: var(--background);
+    }
   }
 }

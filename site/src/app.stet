@@ -48,7 +48,7 @@ view Page() {
         <Icon name={if sound.is_muted { icons.volume_x } else { icons.volume_2 }}/>
       </button>
     </header>
-    <ShopWindow/>
+    <div class="stage"><ShopWindow/></div>
     // The stepper is above the bench, so that it stays put as the bench's words change.
     <div class="controls">
       if game.is_paused { <Stepper/> }

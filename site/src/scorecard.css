@@ -67,6 +67,12 @@ i {
   padding-block: 0.25rem;
 }
 
+/* The table wraps its words before it would scroll sideways. */
+.scorecard :global(:is(th, td)),
+.certificate :global(:is(th, td)) {
+  white-space: normal;
+}
+
 .certificate {
   gap: 0.9rem;
   text-align: center;
