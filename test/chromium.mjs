@@ -134,6 +134,19 @@ class Tab {
     await this.settle();
   }
 
+  // The shop window's picture, as a PNG in base 64. Reading the canvas could take it off the GPU.
+  async picture() {
+    const clip = await this.run(() => {
+      const { x, y, width, height } = document.querySelector("canvas").getBoundingClientRect();
+      return { x: x + scrollX, y: y + scrollY, width, height, scale: 1 };
+    });
+    return (await this.send("Page.captureScreenshot", { clip, optimizeForSpeed: true })).data;
+  }
+
+  saved() {
+    return this.run(() => JSON.stringify(localStorage));
+  }
+
   texts(selector) {
     return this.run((it) => [...document.querySelectorAll(it)].map((found) => found.textContent), selector);
   }
