@@ -144,7 +144,7 @@ class Tab {
   }
 
   saved() {
-    return this.run(() => JSON.stringify(localStorage));
+    return this.run(() => localStorage.getItem("logbook"));
   }
 
   texts(selector) {
