@@ -16,6 +16,8 @@ If your device asks for reduced motion, the film starts paused.
 
 The page fits any window from 320 by 180 up. The picture is at least half as wide as the largest that would fit whole, and never under 200 px. Every control can be pressed, and nothing scrolls sideways. Where the bench can't stand beside a picture that large, it goes underneath, and the page scrolls down to it. In a window that's wider than it's tall, the picture stays in sight as you scroll, if that leaves room for the knobs.
 
+If the browser restarts its graphics, the picture comes back by itself, just as it was, and nothing that's saved changes.
+
 **Step back** and **Step on** go through a paused film, at every stage of a job and in practice. Its time is between them, counted within the film's 24 seconds to the nearest hundredth, so what would round to 24.00 s is "0.00 s". A step is a quarter of a second, and goes round the loop both ways. Every paused picture has to have two witnesses (see below), so a step passes over those that don't, by more whole quarters. A step one way and then the other gives the very picture that you left, and "Play" goes on from the one that's shown. Stepping belongs to its tab, makes no sound, and neither saves anything nor begins a job. A new puzzle, a change of room and a reload start at the opening picture. Like "Play", the buttons are out of reach while the day's certificate covers the window.
 
 **Chalk the lines** draws the evidence. Each neighbor that shows up the fault gets one line, which follows an outline from its screen, over the frames, to where that outline ought to run in the faulty one. Chalk moves with the film and not with the knobs, and while the film is paused the bench names those neighbors. Just those sets then show their numbers, clear of their screens. On a job, it's offered only after the melt, along with **Put the frames back**. Both switches belong to the tab, and are off for each new puzzle, each change of room and after a reload.
@@ -92,6 +94,7 @@ That Start over can't be reached from practice is only tested.
 - That the page saves each move, hears other tabs, and wipes the job in hand with the scorecard.
 - Writing and reading the saved text, which includes opening a scorecard that has no job with it, and keeping one whose job is damaged.
 - That other tabs don't disturb practice, and that leaving it catches up with them.
+- That the picture outlasts a restart of the graphics. test/graphics.mjs crashes Chromium's graphics process at six stages of a job.
 - The layout. test/windows.mjs looks at eight of the page's screens, in about 60 windows.
 - The controls, the words, the ranks and the stacking of the heap.
 

@@ -14,12 +14,19 @@ fn density() -> F64 {
   (fit * window.device_pixel_ratio).clamp(0.5, 2.0)
 }
 
+// When the browser restarts its graphics, it gives each canvas back blank, with its pen reset. They
+// needn't come back together, so any one of them has everything set up again.
+var is_wiped = false
+
 fn play(canvas: HTMLCanvasElement) {
+  front = Scenery()
+  for layer in [canvas] + front.canvases() { layer.on_contextrestored(_ => @is_wiped = true) }
   loop {
     (sets, painted_density) = (game.round.puzzle.sets, density())
     pen = prepare(canvas, painted_density)
-    front = Scenery(sets, painted_density)
-    while sets == game.round.puzzle.sets and painted_density == density() {
+    front.set_up(sets, painted_density)
+    @is_wiped = false
+    while sets == game.round.puzzle.sets and painted_density == density() and not @is_wiped {
       film.paint(pen, game.shown, game.film_seconds)
       front.paint(pen, sets, if game.has_frames { 0.0 } else { game.melted })
       chalk.paint(pen, game.chalk_lines, game.round.puzzle.channel)

@@ -13,21 +13,24 @@ pub type Scenery {
   cabinets: HTMLCanvasElement,
 }
 
-// `density` is the number of the device's pixels to one of the window's.
-pub fn Scenery.new(sets: [Television], density: F64) -> Scenery {
-  scenery = Scenery {
+pub fn Scenery.new() -> Scenery {
+  Scenery {
     shop: document.create_element("canvas"),
     surround: document.create_element("canvas"),
     cabinets: document.create_element("canvas"),
   }
+}
 
-  shop.paint(prepare(scenery.shop, density), sets)
-  cutter = prepare(scenery.surround, density)
-  cutter.draw_image(scenery.shop, 0, 0, window_width, window_height)
+pub fn Scenery.canvases(self) -> List<HTMLCanvasElement> { [@shop, @surround, @cabinets] }
+
+// `density` is the number of the device's pixels to one of the window's.
+pub fn Scenery.set_up(self, sets: [Television], density: F64) {
+  shop.paint(prepare(@shop, density), sets)
+  cutter = prepare(@surround, density)
+  cutter.draw_image(@shop, 0, 0, window_width, window_height)
   shop.open_up(cutter, sets)
-  pen = prepare(scenery.cabinets, density)
+  pen = prepare(@cabinets, density)
   for set in sets { cabinet.paint(pen, set) }
-  scenery
 }
 
 // Sizes and clears a canvas, and returns a pen that draws in the window's units.
