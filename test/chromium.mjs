@@ -109,6 +109,10 @@ class Tab {
     return this.send("Emulation.setDeviceMetricsOverride", { width, height, deviceScaleFactor, mobile: false });
   }
 
+  setDefaultFont(pixels) {
+    return this.send("Page.setFontSizes", { fontSizes: { standard: pixels } });
+  }
+
   setReducedMotion(isReduced) {
     const feature = { name: "prefers-reduced-motion", value: isReduced ? "reduce" : "no-preference" };
     return this.send("Emulation.setEmulatedMedia", { features: [feature] });
