@@ -1,5 +1,5 @@
 #!/usr/bin/env node
-// Looks at each of the page's screens in windows of many sizes, from 320 by 180 up.
+// Looks at each of the page's screens in windows of many sizes, with text of three sizes.
 import assert from "node:assert/strict";
 import { setTimeout as sleep } from "node:timers/promises";
 import { withTab } from "./chromium.mjs";
@@ -20,6 +20,38 @@ function findFlaws() {
     if (canScroll && it.scrollWidth > it.clientWidth) flaws.push(`${name(it)} scrolls sideways`);
   }
 
+  // The words and the controls each have a place of their own. What's on the picture is left out,
+  // and so is the certificate's last button, which the rest scrolls under.
+  scrollTo(0, 0);
+  const parts = [];
+  for (const it of all("main *, dialog *")) {
+    if (it.closest(".shop-window, svg, select *, .sr-only, .certificate > .primary")) continue;
+    if (!dialog && it.closest("dialog")) continue;
+    if (it.matches("button:not(.link), input, select, [role=slider], .lamps i")) {
+      parts.push({ it, box: it.getBoundingClientRect() });
+    }
+
+    for (const text of [...it.childNodes].filter((node) => node.nodeType === Node.TEXT_NODE)) {
+      const words = new Range();
+      words.selectNode(text);
+      for (const { x, y, width, height } of words.getClientRects()) {
+        // A line's box is taller than its letters.
+        const box = new DOMRect(x, y + height / 4, width, height / 2);
+        const room = it.closest("button:not(.link), .knob, th, td, section, dialog, main").getBoundingClientRect();
+        if (box.left < room.left - 0.5 || box.right > room.right + 0.5) flaws.push(`${name(it)} spills out`);
+        parts.push({ it, box });
+      }
+    }
+  }
+
+  for (const [i, a] of parts.entries()) {
+    for (const b of parts.slice(0, i)) {
+      const across = Math.min(a.box.right, b.box.right) - Math.max(a.box.left, b.box.left);
+      const down = Math.min(a.box.bottom, b.box.bottom) - Math.max(a.box.top, b.box.top);
+      if (across > 0.5 && down > 0.5 && !b.it.contains(a.it)) flaws.push(`${name(a.it)} overlaps ${name(b.it)}`);
+    }
+  }
+
   for (const control of all("button, input, select, [role=slider]")) {
     control.scrollIntoView({ block: "center" });
     const [box] = control.getClientRects();
@@ -30,11 +62,11 @@ function findFlaws() {
   return flaws;
 }
 
-// The corners of the range, and sizes that are scattered evenly over it, the small ones thickest.
+// The corners of the range, two phones, and sizes that are scattered evenly over it, the small ones thickest.
 function windows(narrowest) {
   const scatter = (least, most, turns) => Math.round(least * (most / least) ** (turns % 1));
   return [
-    [narrowest, 180], [narrowest, 1400], [2560, 180], [2560, 1400],
+    [narrowest, 1400], [2560, 180], [2560, 1400], [360, 740], [390, 844],
     ...Array.from({ length: 60 }, (_, i) => [scatter(narrowest, 1400, i * 0.7549), scatter(180, 1100, i * 0.5698)]),
   ];
 }
@@ -51,7 +83,8 @@ const tours = [
 
 const flaws = [];
 
-await withTab([], async (tab) => {
+async function lookAtEveryScreen(tab, font, narrowest) {
+  await tab.setDefaultFont(font);
   for (const [logbook, screens] of tours) {
     await tab.open("/?seed=9", logbook);
     for (const presses of screens) {
@@ -62,13 +95,16 @@ await withTab([], async (tab) => {
         await tab.press(label);
       }
 
-      for (const [width, height] of windows(320)) {
+      for (const [width, height] of windows(narrowest)) {
         await tab.resize(width, height);
-        const where = `at ${width} by ${height}, after ${presses.at(-1) ?? "opening"}`;
+        const where = `at ${width} by ${height} with a ${font} px font, after ${presses.at(-1) ?? "opening"}`;
         flaws.push(...(await tab.run(findFlaws)).map((flaw) => `${where}: ${flaw}`));
       }
     }
   }
-});
+}
+
+const fonts = [[16, 320], [20, 360], [24, 360]];
+await Promise.all(fonts.map(([font, narrowest]) => withTab([], (tab) => lookAtEveryScreen(tab, font, narrowest))));
 
 assert.ok(flaws.length === 0, `${flaws.length} flaws:\n${flaws.join("\n")}`);
