@@ -36,6 +36,7 @@ function connect(browser) {
   });
   return (method, params = {}, sessionId) => new Promise((resolve, reject) => {
     waiting.set(++lastId, { resolve, reject });
+    setTimeout(() => reject(new Error(`no answer to ${method} ${JSON.stringify(params)}`)), 60_000).unref();
     browser.stdio[3].write(JSON.stringify({ id: lastId, method, params, sessionId }) + "\0");
   });
 }
@@ -48,7 +49,7 @@ export async function withTab(flags, steps) {
     ["--headless", "--no-sandbox", "--remote-debugging-pipe", `--user-data-dir=${profile}`, ...flags],
     { stdio: ["ignore", "ignore", "ignore", "pipe", "pipe"] },
   );
-  const [send, closed] = [connect(browser), once(browser, "close")];
+  const [send, exited] = [connect(browser), once(browser, "exit")];
   try {
     const { targetId } = await send("Target.createTarget", { url: "about:blank" });
     const { sessionId } = await send("Target.attachToTarget", { targetId, flatten: true });
@@ -56,8 +57,8 @@ export async function withTab(flags, steps) {
     await tab.setReducedMotion(true);
     await steps(tab);
   } finally {
-    send("Browser.close");
-    await closed;
+    browser.kill("SIGKILL");
+    await exited;
     server.close();
     await rm(profile, { recursive: true, force: true, maxRetries: 5 });
   }
