@@ -14,7 +14,7 @@ An address such as `/?seed=9` repeats its puzzles. Opening or reloading it repla
 
 If your device asks for reduced motion, the film starts paused.
 
-The page fits any window from 320 by 180 up. The picture is at least half as wide as the largest that would fit whole, and never under 200 px. Every control can be pressed, and nothing scrolls sideways. Where the bench can't stand beside a picture that large, it goes underneath, and the page scrolls down to it. In a window that's wider than it's tall, the picture stays in sight as you scroll, if that leaves room for the knobs.
+The page fits any window from 320 by 180 up. The picture is at least half as wide as the largest that would fit whole, and never under 200 px. Every control can be pressed, nothing overlaps and nothing scrolls sideways. So it is with a default font of up to 24 px, from 360 px wide. Where the bench can't stand beside a picture that large, it goes underneath, and the page scrolls down to it. In a window that's wider than it's tall, the picture stays in sight as you scroll, if that leaves room for the knobs.
 
 If the browser restarts its graphics, the picture comes back by itself, just as it was, and nothing that's saved changes.
 
@@ -95,7 +95,7 @@ That Start over can't be reached from practice is only tested.
 - Writing and reading the saved text, which includes opening a scorecard that has no job with it, and keeping one whose job is damaged.
 - That other tabs don't disturb practice, and that leaving it catches up with them.
 - That the picture outlasts a restart of the graphics. test/graphics.mjs crashes Chromium's graphics process at six stages of a job.
-- The layout. test/windows.mjs looks at eight of the page's screens, in about 60 windows.
+- The layout. test/windows.mjs looks at eight of the page's screens, in 65 windows, with three sizes of text, by mouse and by touch. test/knobs.mjs presses each knob's buttons with the largest.
 - The controls, the words, the ranks and the stacking of the heap.
 
 No test listens to the sounds, looks at the score table's rows under the pointer, or says that a person can see the smallest faults.

@@ -56,7 +56,21 @@ main > header {
   align-items: end;
 }
 
-main > header > .small { margin: 0 0.25rem 2px }
+main > header > .small {
+  flex-shrink: 1;
+  margin: 0 0.25rem 2px;
+  white-space: normal;
+}
+
+/* Only large text makes a window this few rems wide. The views make room at the same width. */
+@media (width < 20rem) {
+  main > header {
+    flex-wrap: wrap;
+    justify-content: end;
+  }
+
+  main > header > h1 { flex-basis: 100% }
+}
 
 main dialog {
   --background: #161d2e;
@@ -67,7 +81,7 @@ main dialog {
 
 @media (max-width: 22rem), (max-height: 19rem) {
   main dialog {
-    max-width: calc(100% - 1rem);
+    max-width: calc(100% - 0.5rem);
     max-height: calc(100% - 1rem);
     margin: auto;
     padding: 0.75rem;

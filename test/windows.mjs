@@ -83,8 +83,9 @@ const tours = [
 
 const flaws = [];
 
-async function lookAtEveryScreen(tab, font, narrowest) {
+async function lookAtEveryScreen(tab, font, narrowest, hasTouch) {
   await tab.setDefaultFont(font);
+  await tab.send("Emulation.setTouchEmulationEnabled", { enabled: hasTouch });
   for (const [logbook, screens] of tours) {
     await tab.open("/?seed=9", logbook);
     for (const presses of screens) {
@@ -97,14 +98,15 @@ async function lookAtEveryScreen(tab, font, narrowest) {
 
       for (const [width, height] of windows(narrowest)) {
         await tab.resize(width, height);
-        const where = `at ${width} by ${height} with a ${font} px font, after ${presses.at(-1) ?? "opening"}`;
+        const where = `at ${width} by ${height} with a ${font} px font${hasTouch ? " and touch" : ""}, after ${presses.at(-1) ?? "opening"}`;
         flaws.push(...(await tab.run(findFlaws)).map((flaw) => `${where}: ${flaw}`));
       }
     }
   }
 }
 
-const fonts = [[16, 320], [20, 360], [24, 360]];
-await Promise.all(fonts.map(([font, narrowest]) => withTab([], (tab) => lookAtEveryScreen(tab, font, narrowest))));
+// The default font, the narrowest window, and whether there's a touch screen, whose controls are larger.
+const devices = [[16, 320, false], [16, 320, true], [20, 360, false], [24, 360, false], [24, 360, true]];
+await Promise.all(devices.map((device) => withTab([], (tab) => lookAtEveryScreen(tab, ...device))));
 
 assert.ok(flaws.length === 0, `${flaws.length} flaws:\n${flaws.join("\n")}`);

@@ -26,9 +26,10 @@ p {
   line-height: 1.45;
 }
 
+/* No column is narrower than its knob's name. */
 .knobs {
   display: grid;
-  grid-template-columns: repeat(3, minmax(0, 1fr));
+  grid-template-columns: repeat(3, 1fr);
   gap: 0.2rem;
   padding: 0.4rem;
   border-radius: 12px;
@@ -41,6 +42,11 @@ p {
   gap: 0.5rem;
   align-content: center;
   padding: 0.3rem;
+}
+
+.tools button {
+  padding-inline: 0.25rem;
+  white-space: normal;
 }
 
 .seamless { color: var(--mint) }
@@ -61,6 +67,7 @@ p {
   color: var(--cream);
   font-size: 0.85rem;
   text-align: left;
+  overflow-wrap: anywhere;
   white-space: normal;
 }
 
@@ -90,6 +97,14 @@ h2:focus { outline: none }
 
 @media (max-width: 52rem), (max-height: 50rem) {
   .bench { --gap: 0.5rem; padding: 0.75rem }
-  .knobs { grid-template-columns: repeat(5, minmax(0, 1fr)); gap: 0; padding: 0.2rem }
-  .tools { grid-column: 1 / -1; grid-template-columns: 1fr 1fr }
+  .knobs { gap: 0; padding: 0.2rem }
+
+  @media (width >= 20rem) {
+    .knobs { grid-template-columns: repeat(5, 1fr) }
+    .tools { grid-column: 1 / -1; grid-template-columns: 1fr 1fr }
+  }
+}
+
+@media (width < 20rem) {
+  .comparison { grid-template-columns: 1fr }
 }

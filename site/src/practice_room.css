@@ -13,3 +13,7 @@ p {
 }
 
 select { width: 100% }
+
+@media (width < 20rem) {
+  .choices { grid-template-columns: minmax(0, 1fr) }
+}

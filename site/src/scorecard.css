@@ -93,3 +93,18 @@ i {
 }
 
 .certificate :global(.small) { scroll-margin-bottom: 5rem }
+
+@media (width < 20rem) {
+  header,
+  footer {
+    flex-wrap: wrap;
+  }
+
+  .scorecard :global(:is(th, td)),
+  .certificate :global(:is(th, td)) {
+    padding-inline: 0.15rem;
+    font-size: 0.8rem;
+  }
+
+  .gauge { padding-inline: 0.25rem }
+}

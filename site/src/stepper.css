@@ -6,10 +6,19 @@
 }
 
 /* Quick taps are steps, and not a zoom. */
-button { touch-action: manipulation }
+button {
+  padding-inline: 0.25rem;
+  white-space: normal;
+  touch-action: manipulation;
+}
 
 span {
   color: var(--cream);
   font-variant-numeric: tabular-nums;
   text-align: center;
+}
+
+@media (width < 20rem) {
+  .stepper { grid-template-columns: 1fr 3.75rem 1fr }
+  button :global(svg) { display: none }
 }
