@@ -1,6 +1,8 @@
 import /site/src/channels/channel { Channel }
 import ./fault { Kind }
 import ./logbook { Logbook }
+import ./playhead { Playhead }
+import ./practice { Choices, Practice }
 import ./puzzle { deal, next_puzzle }
 import ./shape { brightness, color_at }
 
@@ -122,5 +124,80 @@ test "all through a film, each witness has one line, along one outline from its 
 
       expect ends.all(end => is_on_an_edge(picture, end))
     }
+  }
+}
+
+// The time of each picture that steps reach, once round the film.
+fn lap(puzzle: Puzzle) -> List<F64> {
+  var times: List<F64> = [puzzle.opening], at = Playhead(puzzle.opening).stepped(puzzle, :on)
+  while at.seconds() != puzzle.opening {
+    times.push(at.seconds())
+    at = at.stepped(puzzle, :on)
+  }
+
+  times
+}
+
+// A line's points, half a pixel apart or less, from where it comes onto the faulty screen until
+// it's clear of the shadow there.
+fn entrance(puzzle: Puzzle, line: ChalkLine) -> List<Point> {
+  screen = puzzle.sets[puzzle.culprit].screen()
+  points = if screen.contains(line.points[0]) { line.points.reversed() } else { line.points }
+  var found = List<Point>()
+  for i in 1..points.size {
+    edge = points[i] - points[i - 1]
+    paces = (edge.length() * 2.0).ceil()
+    for pace in 0..paces.to_int_clamped() {
+      at = points[i - 1] + edge * F64(pace) / paces
+      if screen.inset(9).contains(at) { return found }
+      if screen.contains(at) { found.push(at) }
+    }
+  }
+
+  found
+}
+
+// What the faulty set shows. This is worked out from the units that the page gives, and not by the
+// code that finds the evidence.
+fn as_found(puzzle: Puzzle, seconds: F64) -> List<Shape> {
+  (fault, center) = (puzzle.fault, puzzle.sets[puzzle.culprit].screen().center())
+  grains = F64(fault.clicks * fault.step)
+  later = if fault.knob == :timing { grains * 0.025 } else { 0.0 }
+  puzzle.channel.picture(seconds, later: later).map(shape => Shape {
+    ..shape,
+    outline: shape.outline.map(at => match fault.knob {
+      :horizontal => at + Point(grains, 0)
+      :vertical => at - Point(0, grains)
+      :zoom => center + (at - center) * (1.0 + grains * 0.006)
+      :tilt => center + (at - center).turned((grains * 0.4).to_radians())
+      :timing => at
+    }),
+  })
+}
+
+// How close the faulty set's copy of a line's outline comes to that line's entrance.
+fn real_break(puzzle: Puzzle, seconds: F64, line: ChalkLine) -> F64 {
+  shape = puzzle.channel.picture(seconds).find_where(it => line.points.all(at => lies_on(it, at)))
+  outline = as_found(puzzle, seconds)[shape else panic("a line is on an outline")].outline
+  var least = 1000.0
+  points = entrance(puzzle, line)
+  expect not points.is_empty()
+  for at in points {
+    for i, from in outline {
+      least = min(least, distance(at, from, outline[(i + 1) % outline.size]))
+    }
+  }
+
+  least
+}
+
+// The sun swells and shrinks, so a second ago its rim can have been just where it is now.
+test "the sun's rim isn't chalked where it runs true into a set that's a second late" {
+  set_time_limit(120s)
+  puzzle = Practice(Choices { kind: :timing }, 56, 1).round.puzzle
+  for seconds in lap(puzzle) {
+    drawn = lines(puzzle, seconds)
+    expect drawn.size >= 2
+    for line in drawn { expect real_break(puzzle, seconds, line) >= 1.0 }
   }
 }
