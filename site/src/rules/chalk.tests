@@ -1,5 +1,5 @@
 import /site/src/channels/channel { Channel }
-import ./fault { Kind }
+import ./fault { Kind, sizes }
 import ./logbook { Logbook }
 import ./playhead { Playhead }
 import ./practice { Choices, Practice }
@@ -199,5 +199,18 @@ test "the sun's rim isn't chalked where it runs true into a set that's a second 
     drawn = lines(puzzle, seconds)
     expect drawn.size >= 2
     for line in drawn { expect real_break(puzzle, seconds, line) >= 1.0 }
+  }
+}
+
+test "every paused picture has two lines, and the fault really breaks each one's outline" {
+  set_time_limit(120s)
+  (channel, kind) = (each(Channel.all), each(Kind.all))
+  seed = Int(channel) * 4 + Int(kind)
+  size = each(40, sizes[1 + seed % 9])
+  puzzle = deal(seed + size * 100, channel, kind, size)
+  for seconds in lap(puzzle) {
+    drawn = lines(puzzle, seconds)
+    expect drawn.size >= 2
+    for line in drawn { expect real_break(puzzle, seconds, line) >= F64(size) / 40.0 }
   }
 }
