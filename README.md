@@ -37,7 +37,7 @@ It's written in Stet, whose pages are experimental. This one has only been tried
 
 **A whole number of clicks restores it perfectly.** It's proved that however the search ends, the knobs are at 0, and at most five clicks of one knob leave no error at all. No other setting counts as seamless, and whole clicks bring any knob back from wherever you've turned it.
 
-**A fault goes only where there's evidence.** A neighbor is a *witness* while a visible, moving outline runs between its screen and the faulty one, in a way that this kind of fault would break. The 24-second film is examined at 97 evenly spaced moments. It's proved of every puzzle that:
+**A fault goes only where there's evidence.** A neighbor is a *witness* while a visible, moving outline runs between its screen and the faulty one, and the fault as found really puts it out of line where it meets the faulty screen. That means by 1 px or more at each kind's largest size, and in proportion at smaller ones, but never by less than 0.2 px. The gap has to hold from the screen's edge to past its shadow, and be clear of every outline of the same color. The 24-second film is examined at 97 evenly spaced moments. It's proved of every puzzle that:
 
 - At least 65 of those moments have two or more witnesses at once, and all of them have one.
 - The film never goes a quarter of a second with no witness at all.
@@ -46,7 +46,7 @@ It's written in Stet, whose pages are experimental. This one has only been tried
 - A step from a picture that has two witnesses leads to one that has two.
 - A witness is always another set, which borders the faulty one.
 
-The evidence is checked on every deal, pause and step, which is why these hold. A deal tries sets and heaps until one passes. Finding the outlines that make a witness is only tested. So are which cabinets count as bordering, that a deal ends, and that a pause with too few witnesses skips only to the next moment with two.
+The evidence is checked on every deal, pause and step, which is why these hold. A deal tries sets and heaps until one passes. Finding the outlines that make a witness, and measuring their gaps, is only tested. So are which cabinets count as bordering, that a deal ends, and that a pause with too few witnesses skips only to the next moment with two.
 
 So "always evidence" means in every round and on every paused picture. While the film plays, it can have fewer than two witnesses for about 3 s, and about one deal in eight has an instant with none.
 
@@ -54,7 +54,7 @@ So "always evidence" means in every round and on every paused picture. While the
 
 **Each job follows the logbook.** It's proved that the channels take turns, and that a puzzle's fault is of a kind that has come up least, at the size worked out for that kind. Working out that size is only tested: it goes two sizes down after a fault is noticed, and one up after a miss.
 
-The smallest sizes are meant to be beyond most eyes, so that everyone finds a limit. The evidence doesn't depend on a fault's size. At the smallest, a witness's outline may break by just 0.2 px, and about two in five zooms and tilts open with none that breaks by a whole pixel.
+The smallest sizes are meant to be beyond most eyes, so that everyone finds a limit. Those promises hold at every size. At the smallest, a witness's outline may break by just 0.2 px, and about two in five zooms and tilts open with none that breaks by a whole pixel.
 
 **A job comes back as it was left.** What's saved is its seed and what you've done to it, and the puzzle is dealt again from those, so it keeps every rule above. It's proved that:
 
@@ -90,7 +90,7 @@ That Start over can't be reached from practice is only tested.
 - The painting. Pixels are read back and compared with the film's shapes, for each knob's fault on each channel, before and after its cure. On a few puzzles, they're also read while the film plays, on the next job and after the melt. The smallest faults are only checked to change some pixels.
 - The painting of the chalk, which is read back on each channel, and that the melt leaves no dark line where cabinets met.
 - That the page deals from the saved logbook, starts each film on its opening picture, and rests it on the one that's chosen for a pause or a step.
-- That just the sets that the bench names show their numbers, and on two heaps, that those are clear of every screen.
+- That just the sets that the bench names show their numbers, and on three heaps, that those are clear of every screen.
 - That the page saves each move, hears other tabs, and wipes the job in hand with the scorecard.
 - Writing and reading the saved text, which includes opening a scorecard that has no job with it, and keeping one whose job is damaged.
 - That other tabs don't disturb practice, and that leaving it catches up with them.

@@ -139,7 +139,7 @@ test "two stray clicks of any knob leave just the seam that the page says" {
 
 test "the still is the picture that has two witnesses, where that isn't the one at 0 s" {
   set_time_limit(120s)
-  (tab, puzzle) = (open_shop(seed: 120), next_puzzle(Logbook {}, 120))
+  (tab, puzzle) = (open_shop(seed: 408), next_puzzle(Logbook {}, 408))
   expect puzzle.opening > 0.9
   tab.click(set_label(puzzle))
   repair(tab, puzzle)
@@ -347,8 +347,8 @@ test "a melted job comes back with its frames gone, and its seam as it was left"
 
 test "a paused tab that follows another to a new job shows its frames, and its first picture" {
   set_time_limit(120s)
-  (tab, other) = (open_shop(), open_shop(seed: 120))
-  puzzle = next_puzzle(Logbook {}, 120)
+  (tab, other) = (open_shop(), open_shop(seed: 408))
+  puzzle = next_puzzle(Logbook {}, 408)
   wait(500ms)
   expect_just_the_culprit_is_out(tab, puzzle, puzzle.opening)
 
@@ -363,7 +363,7 @@ test "a paused tab that follows another to a new job shows its frames, and its f
 }
 
 fn witnesses_at(puzzle: Puzzle, seconds: F64) -> Int {
-  witnesses(puzzle.sets, puzzle.channel, puzzle.culprit, puzzle.fault.knob, seconds).size
+  witnesses(puzzle.sets, puzzle.channel, puzzle.culprit, puzzle.fault, seconds).size
 }
 
 test "a pause where the evidence lapses skips to the next picture that has two witnesses" {
@@ -496,16 +496,16 @@ test "chalk lies on a repaired picture's outlines, and stays put when the fault 
   tab.click("Show me which")
   for _ in 0..3 { tab.click("Turn Horizontal down") }
   for step in ["Melt the frames", "Chalk the lines"] { tab.click(step) }
-  expect puzzle.culprit == 8 and chalk_words(tab) == "Follow the chalk to Sets 6, 8, 10 and 11."
-  expect lines_drawn(tab, puzzle, puzzle.opening) == 4
-  expect outlines_shown(tab, puzzle, Point(0, 0)) == 4
+  expect puzzle.culprit == 8 and chalk_words(tab) == "Follow the chalk to Sets 6, 10 and 11."
+  expect lines_drawn(tab, puzzle, puzzle.opening) == 3
+  expect outlines_shown(tab, puzzle, Point(0, 0)) == 3
 
   tab.click(css(".reading[aria-pressed=false]"))
-  expect lines_drawn(tab, puzzle, puzzle.opening) == 4
+  expect lines_drawn(tab, puzzle, puzzle.opening) == 3
   expect outlines_shown(tab, puzzle, Point(0, 0)) == 0
 
-  // The wave to Set 8 is so level that it stays too close to its chalk to be read.
-  expect outlines_shown(tab, puzzle, Point(30, 0)) == 3
+  // One of the waves is so level that it stays too close to its chalk to be read.
+  expect outlines_shown(tab, puzzle, Point(30, 0)) == 2
 
   tab.click("Next job")
   done = Job { kind: :position, size: 30, was_noticed: false, was_seamless: true }
@@ -540,8 +540,8 @@ test "on every channel, a practice puzzle's fault is painted, and no knob moves 
 
 test "each room's film starts at its opening picture, with no chalk, and a melted job stays melted" {
   set_time_limit(180s)
-  (tab, job) = (open_shop(is_still: false, seed: 120), next_puzzle(Logbook {}, 120))
-  puzzle = Practice(Choices {}, 120, 0).round.puzzle
+  (tab, job) = (open_shop(is_still: false, seed: 408), next_puzzle(Logbook {}, 408))
+  puzzle = Practice(Choices {}, 408, 0).round.puzzle
   for step in ["Show me which", "Melt the frames", "Chalk the lines"] { tab.click(step) }
   wait(1s)
   for step in ["Pause", "Practice"] { tab.click(step) }
@@ -663,10 +663,9 @@ fn in_window(tab: BrowserTab, box: BoundingBox) -> Rect {
 // Seed 9's Set 11 has the thinnest frame that a number can go on, with another set beneath it.
 test "each number is on its own set and clear of every screen, in a window of any size" {
   set_time_limit(120s)
-  seed = each(9, 21)
+  (seed, named) = each((9, [7, 11, 12][..]), (21, [6, 10, 11][..]), (123, [5, 9, 11, 12][..]))
   (tab, puzzle) = (open_shop(seed: seed), next_puzzle(Logbook {}, seed))
   click_all(tab, ["Show me which", "Melt the frames", "Chalk the lines"])
-  named = if seed == 9 { [7, 11, 12][..] } else { [6, 8, 10, 11][..] }
   for (width, height) in [(568, 320), (390, 844), (1280, 680), (1920, 1080)] {
     tab.resize(width, height)
     boxes = tab.bounding_boxes(css(".set-number")).map(box => in_window(tab, box))

@@ -79,12 +79,13 @@ test "two tabs step by themselves through each other's moves, until one deals a 
 
 test "steps count from the opening picture, and pass over those that have a lone witness" {
   set_time_limit(120s)
-  tab = open_shop(seed: 120)
+  tab = open_shop(seed: 408)
   expect film_time(tab) == "0.99 s"
   tab.click("Step on")
   expect film_time(tab) == "1.24 s"
   tab.reload()
-  for (label, time) in [("Step on", "1.24 s"), ("Step on", "1.99 s"), ("Step back", "1.24 s")] {
+  tab.click("Step on")
+  for (label, time) in [("Step on", "1.49 s"), ("Step on", "2.24 s"), ("Step back", "1.49 s")] {
     tab.click(label)
     expect film_time(tab) == time
   }

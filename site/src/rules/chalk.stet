@@ -1,11 +1,11 @@
 // The chalk lines that draw the evidence. They're worked out from the film alone, so no knob can
 // move them.
 import ./evidence { Glimpse, Link, is_seen, witnesses }
-import ./fault { Knob }
+import ./fault { Fault }
 import ./geometry { Point, Rect }
 import ./heap { Television }
 import ./puzzle { Puzzle }
-import ./shape { Shape }
+import ./shape { Shape, corner, point_at, stretch }
 
 // At each end, a line goes on across the screen for as long as its outline can be seen there, up
 // to this many strides of this many pixels.
@@ -23,9 +23,9 @@ pub data ChalkLine { witness: Int, from: F64, to: F64, points: List<Point> }
 
 // One line for each witness in this picture, in the order of their sets.
 pub fn lines(puzzle: Puzzle, seconds: F64) -> List<ChalkLine> {
-  spec glimpse = Glimpse(puzzle.channel, seconds)
+  spec glimpse = Glimpse(puzzle.channel, puzzle.fault, seconds)
   claim if witnesses(
-    puzzle.sets, puzzle.channel, puzzle.culprit, puzzle.fault.knob, seconds,
+    puzzle.sets, puzzle.channel, puzzle.culprit, puzzle.fault, seconds,
   ) returns found {
     every set: Int {
       found.has(set) == (any line in result { line.witness == set })
@@ -34,10 +34,15 @@ pub fn lines(puzzle: Puzzle, seconds: F64) -> List<ChalkLine> {
 
   claim are_in_order(result)
   claim every line in result {
-    line.is_true(glimpse, puzzle.sets, puzzle.culprit, puzzle.fault.knob)
+    line.is_true(glimpse, puzzle.sets, puzzle.culprit, puzzle.fault)
   }
 
-  lines_in(Glimpse(puzzle.channel, seconds), puzzle.sets, puzzle.culprit, puzzle.fault.knob)
+  lines_in(
+    Glimpse(puzzle.channel, puzzle.fault, seconds),
+    puzzle.sets,
+    puzzle.culprit,
+    puzzle.fault,
+  )
 }
 
 // So no set has two.
@@ -53,9 +58,9 @@ spec fn ChalkLine.is_true(
   glimpse: Glimpse,
   sets: [Television],
   suspect: Int,
-  knob: Knob,
+  fault: Fault,
 ) -> Bool {
-  any link in glimpse.links(sets, suspect, knob) {
+  any link in glimpse.links(sets, suspect, fault) {
     link.tells(@witness, glimpse.now) and @follows(link, glimpse.now)
   }
 }
@@ -65,20 +70,20 @@ spec fn ChalkLine.follows(self, link: Link, picture: [Shape]) -> Bool {
     and identical(@points, stretch(picture[link.shape].outline, @from, @to))
 }
 
-fn lines_in(glimpse: Glimpse, sets: [Television], suspect: Int, knob: Knob) -> List<ChalkLine> {
+fn lines_in(glimpse: Glimpse, sets: [Television], suspect: Int, fault: Fault) -> List<ChalkLine> {
   claim every set: Int {
     (any line in result { line.witness == set })
-      == (any link in glimpse.links(sets, suspect, knob) { link.tells(set, glimpse.now) })
+      == (any link in glimpse.links(sets, suspect, fault) { link.tells(set, glimpse.now) })
   }
 
   claim are_in_order(result)
-  claim every line in result { line.is_true(glimpse, sets, suspect, knob) }
+  claim every line in result { line.is_true(glimpse, sets, suspect, fault) }
 
-  links = glimpse.links(sets, suspect, knob)
+  links = glimpse.links(sets, suspect, fault)
   var found = List<ChalkLine>()
   for set in 0..sets.size {
     invariant every line in found {
-      line.witness < set and line.is_true(glimpse, sets, suspect, knob)
+      line.witness < set and line.is_true(glimpse, sets, suspect, fault)
     }
 
     invariant every link in links {
@@ -87,7 +92,7 @@ fn lines_in(glimpse: Glimpse, sets: [Television], suspect: Int, knob: Knob) -> L
       }
     }
 
-    if best_line(set, links, glimpse.now, sets, knob) is some(line) { found.push(line) }
+    if best_line(set, links, glimpse.now, sets, fault) is some(line) { found.push(line) }
   }
 
   found
@@ -98,7 +103,7 @@ fn best_line(
   links: [Link],
   picture: [Shape],
   sets: [Television],
-  knob: Knob,
+  fault: Fault,
 ) -> ChalkLine? {
   claim (result is not none) == (any link in links { link.tells(set, picture) })
   claim if result is some(line) {
@@ -108,7 +113,7 @@ fn best_line(
 
   links
     .filter(link => link.witness() == set and link.is_seen_moving(picture))
-    .map(link => follow(link, picture, sets, knob))
+    .map(link => follow(link, picture, sets, fault))
     .min_by(it => it.flaws)
     .map(it => it.line)
 }
@@ -117,7 +122,7 @@ fn best_line(
 // that are about as good.
 data Trace { line: ChalkLine, flaws: (Bool, Bool, Bool) }
 
-fn follow(link: Link, picture: [Shape], sets: [Television], knob: Knob) -> Trace {
+fn follow(link: Link, picture: [Shape], sets: [Television], fault: Fault) -> Trace {
   claim result.line.witness == link.there.screen and result.line.follows(link, picture)
 
   (here, there, shape) = (link.here, link.there, picture[link.shape])
@@ -125,7 +130,7 @@ fn follow(link: Link, picture: [Shape], sets: [Television], knob: Knob) -> Trace
   (from, back) = reach(picture, link.shape, first.place, -1.0, sets[first.screen].screen())
   (to, on) = reach(picture, link.shape, last.place, 1.0, sets[last.screen].screen())
   points = stretch(shape.outline, from, to)
-  is_faint = here.break_by(knob, sets[here.screen].screen().center()) < fair_break
+  is_faint = here.break_by(fault.knob, sets[here.screen].screen().center()) < fair_break
   Trace {
     flaws: (cuts_through(shape, points), min(back, on) < fair_strides, is_faint),
     line: ChalkLine { witness: link.witness(), from, to, points },
@@ -162,18 +167,6 @@ fn step(outline: [Point], start: F64, way: F64) -> F64 {
   }
 }
 
-// The part of an outline between two places, with every corner on the way.
-fn stretch(outline: [Point], from: F64, to: F64) -> List<Point> {
-  var points: List<Point> = [point_at(outline, from)], place = from.floor() + 1.0
-  while place < to {
-    points.push(corner(outline, place))
-    place += 1.0
-  }
-
-  points.push(point_at(outline, to))
-  points
-}
-
 // A ring's outline cuts through the ring, to get from its outside to its inside. Nothing shows
 // there.
 fn cuts_through(shape: Shape, points: [Point]) -> Bool {
@@ -185,16 +178,6 @@ fn cuts_through(shape: Shape, points: [Point]) -> Bool {
   }
 
   false
-}
-
-fn point_at(outline: [Point], place: F64) -> Point {
-  from = corner(outline, place)
-  from + (corner(outline, place.floor() + 1.0) - from) * (place - place.floor())
-}
-
-// The last corner at or before a place. An outline is closed, so places go round and round.
-fn corner(outline: [Point], place: F64) -> Point {
-  outline[place.floor().to_int_clamped().floor_mod(outline.size)]
 }
 
 fn normal_to(from: Point, to: Point) -> Point {

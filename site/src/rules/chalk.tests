@@ -13,7 +13,10 @@ fn chalked(seed: Int, seconds: F64? = none) -> List<Int> {
 
 expect chalked(9) == [7, 11, 12]
 expect chalked(9, seconds: 12.0) == [7, 12]
-expect chalked(21) == [6, 8, 10, 11]
+expect chalked(123) == [5, 9, 11, 12]
+
+// The wave to Set 8 is so level that a shift sideways leaves it true at the screen's edge.
+expect chalked(21) == [6, 10, 11]
 
 // Their screens run from 20 to 180 px across, 220 to 380 and 420 to 580, and from 20 to 161 down.
 const row = List.filled_by(3, i => {
@@ -34,7 +37,7 @@ fn slab(color: Int, left: F64, right: F64, top: F64) -> Shape {
 // The middle set's lines, in a picture that's rising.
 fn lines_of(picture: List<Shape>) -> List<ChalkLine> {
   soon = picture.map(it => Shape { ..it, outline: it.outline.map(at => at - Point(0, 1)) })
-  lines_in(Glimpse { now: picture, soon }, row, 1, :vertical)
+  lines_in(Glimpse { now: picture, soon }, row, 1, Fault { knob: :vertical, clicks: 2, step: 1 })
 }
 
 // Whether a line runs level between two places, give or take half of the 6 px between sightings.
@@ -110,7 +113,7 @@ test "all through a film, each witness has one line, along one outline from its 
   for tick in 0..40 {
     seconds = F64(tick) * 0.61
     (picture, drawn) = (channel.picture(seconds), lines(puzzle, seconds))
-    found = witnesses(puzzle.sets, channel, puzzle.culprit, puzzle.fault.knob, seconds)
+    found = witnesses(puzzle.sets, channel, puzzle.culprit, puzzle.fault, seconds)
     expect drawn.map(line => line.witness) == List.filled_by(13, i => i).filter(i => found.has(i))
     for line in drawn {
       points = line.points
@@ -162,8 +165,8 @@ fn entrance(puzzle: Puzzle, line: ChalkLine) -> List<Point> {
 fn as_found(puzzle: Puzzle, seconds: F64) -> List<Shape> {
   (fault, center) = (puzzle.fault, puzzle.sets[puzzle.culprit].screen().center())
   grains = F64(fault.clicks * fault.step)
-  later = if fault.knob == :timing { grains * 0.025 } else { 0.0 }
-  puzzle.channel.picture(seconds, later: later).map(shape => Shape {
+  lead = if fault.knob == :timing { grains * 0.025 } else { 0.0 }
+  puzzle.channel.picture(seconds + lead).map(shape => Shape {
     ..shape,
     outline: shape.outline.map(at => match fault.knob {
       :horizontal => at + Point(grains, 0)
@@ -175,16 +178,20 @@ fn as_found(puzzle: Puzzle, seconds: F64) -> List<Shape> {
   })
 }
 
-// How close the faulty set's copy of a line's outline comes to that line's entrance.
+// How close a line's entrance comes to any outline of its color in the faulty set, up to 2 px.
 fn real_break(puzzle: Puzzle, seconds: F64, line: ChalkLine) -> F64 {
-  shape = puzzle.channel.picture(seconds).find_where(it => line.points.all(at => lies_on(it, at)))
-  outline = as_found(puzzle, seconds)[shape else panic("a line is on an outline")].outline
-  var least = 1000.0
+  chalked = puzzle.channel.picture(seconds)
+      .first_where(it => line.points.all(at => lies_on(it, at)))
+    else panic("a line is on an outline")
   points = entrance(puzzle, line)
   expect not points.is_empty()
-  for at in points {
-    for i, from in outline {
-      least = min(least, distance(at, from, outline[(i + 1) % outline.size]))
+  var least = 2.0
+  for shape in as_found(puzzle, seconds) {
+    if shape.color != chalked.color { continue }
+    for i, from in shape.outline {
+      to = shape.outline[(i + 1) % shape.outline.size]
+      if distance(points[0], from, to) > 2.0 + F64(points.size) { continue }
+      for at in points { least = min(least, distance(at, from, to)) }
     }
   }
 
@@ -211,6 +218,8 @@ test "every paused picture has two lines, and the fault really breaks each one's
   for seconds in lap(puzzle) {
     drawn = lines(puzzle, seconds)
     expect drawn.size >= 2
-    for line in drawn { expect real_break(puzzle, seconds, line) >= F64(size) / 40.0 }
+    for line in drawn {
+      expect real_break(puzzle, seconds, line) >= max(F64(size) / 40.0, 0.2)
+    }
   }
 }

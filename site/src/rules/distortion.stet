@@ -1,6 +1,6 @@
 // What a set's errors do to its picture.
 import ./fault {
-  Knob, degrees_per_grain, milliseconds_per_grain, percent_per_grain, pixels_per_grain,
+  Fault, Knob, degrees_per_grain, milliseconds_per_grain, percent_per_grain, pixels_per_grain,
 }
 import ./geometry { Point }
 
@@ -17,7 +17,15 @@ pub fn Distortion.new(grains: fn(Knob) -> F64) -> Distortion {
   }
 }
 
+// What a fault does before any knob is turned.
+pub fn as_found(fault: Fault) -> Distortion { Distortion(knob => F64(fault.error(knob, 0))) }
+
 // Where a point of the picture shows up, on a screen that has this center.
 pub fn Distortion.apply(self, point: Point, center: Point) -> Point {
   center + (point - center).turned(@angle) * @scale + @shift
+}
+
+// The point of the picture that shows up here.
+pub fn Distortion.undo(self, point: Point, center: Point) -> Point {
+  center + (point - center - @shift).turned(-@angle) / @scale
 }

@@ -24,3 +24,9 @@ test "only an error of 0 leaves the picture alone, and no error shrinks it to no
     expect (distortion == Distortion {}) == (error == 0) and distortion.scale > 0.25
   }
 }
+
+test "undoing a distortion gives the point back" (x: u8, y: u8, grains: [i8; 5]) {
+  (point, center) = (Point(F64(x), F64(y)), Point(90, 70))
+  distortion = Distortion(knob => F64(grains[Int(knob)]))
+  expect (distortion.undo(distortion.apply(point, center), center) - point).length() < 0.000001
+}

@@ -1,10 +1,10 @@
 // Decides where a fault could be seen, by following the film's outlines from screen to screen.
 import /site/src/channels/channel { Channel, loop_seconds }
 import ./distortion { Distortion }
-import ./fault { Knob }
-import ./geometry { Point, Rect }
+import ./fault { Fault, Knob }
+import ./geometry { Point, Rect, Segment }
 import ./heap { Television, are_neighbors }
-import ./shape { Shape, brightness, color_at }
+import ./shape { Shape, brightness, color_at, stretch }
 
 // The film is examined about four times a second, and a third of those moments may have a lone
 // witness. The count is prime, so they don't keep catching a repeating motion in the same poses.
@@ -15,28 +15,32 @@ const most_thin_moments = 32
 const least_speed = 4.0       // It moves sideways by this many pixels a second.
 const least_contrast = 18     // Its two sides differ this much in brightness.
 const longest_hidden = 170.0  // It runs behind the frames for no more than this many pixels.
-const least_break = 0.1       // Each grain of the fault knocks it this many pixels out of line.
+const least_break = 0.1       // By its slope and speed, each grain moves it this many pixels.
+
+// Slope and speed only hold for a short way, so the fault as found also has to leave a real gap. In
+// pixels, that's 1 at the largest size and in proportion below it, but never under 0.2.
+fn least_gap(fault: Fault) -> F64 { max(F64(fault.size()) / 40.0, 0.2) }
 
 // A screen's edge is rounded and in shadow, so an outline has to be further in than this.
 const screen_edge = 9.0
 const pace = 6.0
 const blink = 0.02
 
-// Whether a fault in this knob of this set would show. There has to be a witness at every
+// Whether this fault in this set would show. There has to be a witness at every
 // moment, and at least two at once for most of the film.
-pub fn has_evidence(sets: [Television], channel: Channel, suspect: Int, knob: Knob) -> Bool {
+pub fn has_evidence(sets: [Television], channel: Channel, suspect: Int, fault: Fault) -> Bool {
   spec times = promised_moments()
   claim result
-    == ((every time in times { witnesses(sets, channel, suspect, knob, time).size >= 1 })
-      and times.count(time => witnesses(sets, channel, suspect, knob, time).size < 2) <= 32)
+    == ((every time in times { witnesses(sets, channel, suspect, fault, time).size >= 1 })
+      and times.count(time => witnesses(sets, channel, suspect, fault, time).size < 2) <= 32)
 
   prove identical(moments[..], times)
   var thin_moments = 0
   for i, seconds in moments {
     invariant thin_moments
-      == moments[..i].count(time => witnesses(sets, channel, suspect, knob, time).size < 2)
+      == moments[..i].count(time => witnesses(sets, channel, suspect, fault, time).size < 2)
 
-    count = witnesses(sets, channel, suspect, knob, seconds).size
+    count = witnesses(sets, channel, suspect, fault, seconds).size
     if count < 2 { thin_moments += 1 }
     if count == 0 or thin_moments > most_thin_moments { return false }
   }
@@ -46,12 +50,17 @@ pub fn has_evidence(sets: [Television], channel: Channel, suspect: Int, knob: Kn
 
 // The first moment that has two witnesses. A lone one shows that two sets disagree, but not which
 // of them is wrong.
-pub fn first_clear_moment(sets: [Television], channel: Channel, suspect: Int, knob: Knob) -> F64? {
-  claim if has_evidence(sets, channel, suspect, knob) { result is not none }
-  claim if result is some(time) { witnesses(sets, channel, suspect, knob, time).size >= 2 }
+pub fn first_clear_moment(
+  sets: [Television],
+  channel: Channel,
+  suspect: Int,
+  fault: Fault,
+) -> F64? {
+  claim if has_evidence(sets, channel, suspect, fault) { result is not none }
+  claim if result is some(time) { witnesses(sets, channel, suspect, fault, time).size >= 2 }
 
   prove identical(moments[..], promised_moments())
-  moments.first_where(time => witnesses(sets, channel, suspect, knob, time).size >= 2)
+  moments.first_where(time => witnesses(sets, channel, suspect, fault, time).size >= 2)
 }
 
 // The README's 97 moments, spread evenly over 24 seconds. This shares nothing with `moments`, so a
@@ -77,17 +86,17 @@ pub fn witnesses(
   sets: [Television],
   channel: Channel,
   suspect: Int,
-  knob: Knob,
+  fault: Fault,
   seconds: F64,
 ) -> Set<Int> {
   claim are_all_neighbors(sets, suspect, result)
-  spec glimpse = Glimpse(channel, seconds)
+  spec glimpse = Glimpse(channel, fault, seconds)
   claim every set: Int {
     result.has(set)
-      == (any link in glimpse.links(sets, suspect, knob) { link.tells(set, glimpse.now) })
+      == (any link in glimpse.links(sets, suspect, fault) { link.tells(set, glimpse.now) })
   }
 
-  Glimpse(channel, seconds).witnesses(sets, suspect, knob)
+  Glimpse(channel, fault, seconds).witnesses(sets, suspect, fault)
 }
 
 // The suspect is never its own witness, and nor is a set that stands apart from it.
@@ -102,20 +111,25 @@ spec fn is_neighbor(sets: [Television], suspect: Int, other: Int) -> Bool {
     and are_neighbors(sets[suspect], sets[other])
 }
 
-// A picture, and the same one a blink later.
-pub data Glimpse { now: List<Shape>, soon: List<Shape> }
+// A picture, and the same one a blink later. If the faulty set is late, it shows `late` instead.
+pub data Glimpse { now: List<Shape>, soon: List<Shape>, late: List<Shape>? = none }
 
-pub fn Glimpse.new(channel: Channel, seconds: F64) -> Glimpse {
-  Glimpse { now: channel.picture(seconds), soon: channel.picture(seconds, later: blink) }
+pub fn Glimpse.new(channel: Channel, fault: Fault, seconds: F64) -> Glimpse {
+  lead = distortion.as_found(fault).lead
+  Glimpse {
+    now: channel.picture(seconds),
+    soon: channel.picture(seconds, later: blink),
+    late: if lead != 0.0 { channel.picture(seconds + lead) } else { none },
+  }
 }
 
-fn Glimpse.witnesses(self, sets: [Television], suspect: Int, knob: Knob) -> Set<Int> {
+fn Glimpse.witnesses(self, sets: [Television], suspect: Int, fault: Fault) -> Set<Int> {
   claim are_all_neighbors(sets, suspect, result)
   claim every set: Int {
-    result.has(set) == (any link in @links(sets, suspect, knob) { link.tells(set, @now) })
+    result.has(set) == (any link in @links(sets, suspect, fault) { link.tells(set, @now) })
   }
 
-  links = @links(sets, suspect, knob)
+  links = @links(sets, suspect, fault)
   var found = Set<Int>()
   for i, link in links {
     invariant every set: Int {
@@ -139,8 +153,8 @@ pub spec fn Link.tells(self, set: Int, picture: [Shape]) -> Bool {
   @there.screen == set and @is_seen_moving(picture)
 }
 
-// The links that a fault in this knob would break, whether or not they can be seen.
-pub fn Glimpse.links(self, sets: [Television], suspect: Int, knob: Knob) -> List<Link> {
+// The links that this fault would break, whether or not they can be seen.
+pub fn Glimpse.links(self, sets: [Television], suspect: Int, fault: Fault) -> List<Link> {
   claim every link in result {
     link.here.screen == suspect and is_neighbor(sets, suspect, link.there.screen)
   }
@@ -151,14 +165,41 @@ pub fn Glimpse.links(self, sets: [Television], suspect: Int, knob: Knob) -> List
   for i, shape in @now {
     for (a, b) in crossings(shape.outline, @soon[i].outline, screens, nearby) {
       (here, there) = if a.screen == suspect { (a, b) } else { (b, a) }
+      link = Link { shape: i, here, there }
       is_link = here.screen == suspect
         and are_neighbors(sets[suspect], sets[there.screen])
-        and here.break_by(knob, screens[suspect].center()) >= least_break
-      if is_link { found.push(Link { shape: i, here, there }) }
+        and here.break_by(fault.knob, screens[suspect].center()) >= least_break
+        and @is_broken(link, sets[suspect].screen(), fault)
+      if is_link { found.push(link) }
     }
   }
 
   found
+}
+
+// Whether the faulty set leaves a gap in this link, from its screen's edge to where the link is
+// sighted. The eye would join it to any outline of its own color, so the gap has to be clear of
+// all.
+fn Glimpse.is_broken(self, link: Link, screen: Rect, fault: Fault) -> Bool {
+  (shape, found) = (@now[link.shape], distortion.as_found(fault))
+  (here, there) = (link.here.place, link.there.place)
+  points = stretch(shape.outline, min(here, there), max(here, there))
+
+  // Taking the link back into the film is far quicker than distorting the whole picture.
+  gap = least_gap(fault) / found.scale
+  for i in 1..points.size {
+    piece = Segment { from: points[i - 1], to: points[i] }.within(screen) else continue
+    source = Segment {
+      from: found.undo(piece.from, screen.center()),
+      to: found.undo(piece.to, screen.center()),
+    }
+
+    for other in @late else @now {
+      if other.color == shape.color and other.comes_near(source, gap) { return false }
+    }
+  }
+
+  true
 }
 
 pub fn Link.is_seen_moving(self, picture: [Shape]) -> Bool {
@@ -229,8 +270,9 @@ fn contrast(picture: [Shape], at: Point, normal: Point, without: Int? = none) ->
     - brightness(color_at(picture, at - aside, without: without))
 }
 
-// How many pixels each grain of a fault knocks the outline out of line. A fault that slides an
-// outline along itself leaves no trace, as with a horizon that's shifted sideways.
+// How many pixels each grain of a fault would knock the outline out of line, if it were straight
+// and kept its speed. A fault that slides an outline along itself leaves no trace, as with a
+// horizon that's shifted sideways.
 pub fn Sighting.break_by(self, knob: Knob, center: Point) -> F64 {
   one_grain = Distortion(other => if other == knob { 1.0 } else { 0.0 })
   ((one_grain.apply(@at, center) - @at).along(@normal) + @speed * one_grain.lead).abs()

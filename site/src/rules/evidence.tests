@@ -5,6 +5,8 @@ fn set_at(left: F64) -> Television {
   Television { cabinet: Rect { left, top: 0, width: 200, height: 200 }, model: :monitor }
 }
 
+fn slight(knob: Knob) -> Fault { Fault { knob, clicks: -2, step: 2 } }
+
 const row = [set_at(0), set_at(200), set_at(400)]
 
 fn slab(color: Int, left: F64, right: F64, top: F64) -> Shape {
@@ -23,13 +25,13 @@ fn rising_horizon(right: F64 = 650.0, in_front: List<Shape> = []) -> Glimpse {
 }
 
 test "a moving outline joins a set to each neighbor that it reaches" {
-  expect rising_horizon().witnesses(row, 1, :vertical) == Set.of([0, 2])
-  expect rising_horizon().witnesses(row, 0, :vertical) == Set.of([1])
-  expect rising_horizon(right: 390).witnesses(row, 1, :vertical) == Set.of([0])
+  expect rising_horizon().witnesses(row, 1, slight(:vertical)) == Set.of([0, 2])
+  expect rising_horizon().witnesses(row, 0, slight(:vertical)) == Set.of([1])
+  expect rising_horizon(right: 390).witnesses(row, 1, slight(:vertical)) == Set.of([0])
 }
 
 test "a link says where an outline leaves the suspect's screen, and where it meets a neighbor's" {
-  links = rising_horizon().links(row, 1, :vertical)
+  links = rising_horizon().links(row, 1, slight(:vertical))
   expect links.map(link => (link.witness(), link.here.screen, link.shape)) == [(0, 1, 0), (2, 1, 0)]
 
   // The horizon is the outline's first edge, and an outline is looked at every 6 px.
@@ -51,25 +53,26 @@ test "an outline that stands still, or slides along itself, is no evidence" {
     soon: [slab(0xffffff, -50.0 + slide, 650.0 + slide, 100)],
   }
 
-  expect glimpse.witnesses(row, 1, :vertical).is_empty()
+  expect glimpse.witnesses(row, 1, slight(:vertical)).is_empty()
 }
 
 test "an outline that's covered on either screen is no evidence" {
-  expect rising_horizon(in_front: [slab(0xff0000, 400, 650, -50)]).witnesses(row, 1, :vertical)
+  expect rising_horizon(in_front: [slab(0xff0000, 400, 650, -50)])
+      .witnesses(row, 1, slight(:vertical))
     == Set.of([0])
   expect rising_horizon(in_front: [slab(0xff0000, 200, 400, -50)])
-    .witnesses(row, 1, :vertical)
+    .witnesses(row, 1, slight(:vertical))
     .is_empty()
 }
 
 test "a covered outline is no evidence, even where its cover has an edge in the same place" {
   cover = [slab(0x000080, 400, 650, -50), slab(0xffff00, 400, 650, 100)]
-  expect rising_horizon(in_front: cover).witnesses(row, 1, :vertical) == Set.of([0])
+  expect rising_horizon(in_front: cover).witnesses(row, 1, slight(:vertical)) == Set.of([0])
 }
 
 test "an outline that's too faint is no evidence" {
   glimpse = Glimpse { now: [slab(0x0a0a0a, -50, 650, 100)], soon: [slab(0x0a0a0a, -50, 650, 99)] }
-  expect glimpse.witnesses(row, 1, :vertical).is_empty()
+  expect glimpse.witnesses(row, 1, slight(:vertical)).is_empty()
 }
 
 // A still slab across the whole row, whose edge is within half a pixel of the horizon.
@@ -94,19 +97,20 @@ test "no still edges, in front or behind, make evidence of an outline that can't
     soon: back + [Shape { ..slab(0xffffff, -50, 650, 99), opacity }] + front,
   }
 
-  expect not glimpse.witnesses(row, 1, :vertical).has(2)
-  expect glimpse.witnesses(row, 2, :vertical).is_empty()
+  expect not glimpse.witnesses(row, 1, slight(:vertical)).has(2)
+  expect glimpse.witnesses(row, 2, slight(:vertical)).is_empty()
 }
 
 test "a horizon shows up a tilt or a delay, but not a sideways shift" {
-  expect rising_horizon().witnesses(row, 1, :tilt).size == 2
-  expect rising_horizon().witnesses(row, 1, :timing).size == 2
-  expect rising_horizon().witnesses(row, 1, :horizontal).is_empty()
+  expect rising_horizon().witnesses(row, 1, slight(:tilt)).size == 2
+  late = Glimpse { ..rising_horizon(), late: [slab(0xffffff, -50, 650, 105)] }
+  expect late.witnesses(row, 1, slight(:timing)).size == 2
+  expect rising_horizon().witnesses(row, 1, slight(:horizontal)).is_empty()
 }
 
 test "a set that stands apart is no witness" {
   apart = [set_at(0), set_at(200), set_at(440)]
-  expect rising_horizon().witnesses(apart, 1, :vertical) == Set.of([0])
+  expect rising_horizon().witnesses(apart, 1, slight(:vertical)) == Set.of([0])
 }
 
 // A horizon across the whole row, which rises by `speed` pixels a second.
@@ -115,18 +119,18 @@ fn horizon(top: F64 = 100.0, speed: F64 = 50.0, color: Int = 0xffffff) -> Glimps
 }
 
 test "an outline has to move 4 px a second, either way, with 18 levels between its sides" {
-  expect horizon(speed: 4.1).witnesses(row, 1, :vertical).size == 2
-  expect horizon(speed: -4.1).witnesses(row, 1, :vertical).size == 2
-  expect horizon(speed: 3.9).witnesses(row, 1, :vertical).is_empty()
-  expect horizon(color: 0x121212).witnesses(row, 1, :vertical).size == 2
-  expect horizon(color: 0x111111).witnesses(row, 1, :vertical).is_empty()
+  expect horizon(speed: 4.1).witnesses(row, 1, slight(:vertical)).size == 2
+  expect horizon(speed: -4.1).witnesses(row, 1, slight(:vertical)).size == 2
+  expect horizon(speed: 3.9).witnesses(row, 1, slight(:vertical)).is_empty()
+  expect horizon(color: 0x121212).witnesses(row, 1, slight(:vertical)).size == 2
+  expect horizon(color: 0x111111).witnesses(row, 1, slight(:vertical)).is_empty()
 }
 
 // These screens begin 20 px down.
 test "an outline that's behind the frames, or in the shadow at a screen's edge, is no evidence" {
-  expect horizon(top: 10).witnesses(row, 1, :vertical).is_empty()
-  expect horizon(top: 28).witnesses(row, 1, :vertical).is_empty()
-  expect horizon(top: 30).witnesses(row, 1, :vertical).size == 2
+  expect horizon(top: 10).witnesses(row, 1, slight(:vertical)).is_empty()
+  expect horizon(top: 28).witnesses(row, 1, slight(:vertical)).is_empty()
+  expect horizon(top: 30).witnesses(row, 1, slight(:vertical)).size == 2
 }
 
 // An outline that runs from the middle screen to the right one, and dips out of sight by `dip`
@@ -141,8 +145,8 @@ fn detour(dip: F64) -> Glimpse {
 }
 
 test "an outline that's out of sight for more than 170 px can't be followed" {
-  expect detour(50).witnesses(row, 1, :vertical) == Set.of([2])
-  expect detour(60).witnesses(row, 1, :vertical).is_empty()
+  expect detour(50).witnesses(row, 1, slight(:vertical)) == Set.of([2])
+  expect detour(60).witnesses(row, 1, slight(:vertical)).is_empty()
 }
 
 test "an outline has to be moving on both screens" {
@@ -154,15 +158,15 @@ test "an outline has to be moving on both screens" {
     soon: [Shape { color: 0xffffff, outline: soon }],
   }
 
-  expect glimpse.witnesses(row, 0, :vertical) == Set.of([1])
-  expect glimpse.witnesses(row, 1, :vertical) == Set.of([0])
+  expect glimpse.witnesses(row, 0, slight(:vertical)) == Set.of([1])
+  expect glimpse.witnesses(row, 1, slight(:vertical)) == Set.of([0])
 }
 
 // A zoom moves a horizon by 0.6% of its distance from the screen's center, which is 90.5 px down.
 test "a zoom shows only in an outline that passes well clear of the screen's center" {
-  expect horizon(top: 106).witnesses(row, 1, :zoom).is_empty()
-  expect horizon(top: 108).witnesses(row, 1, :zoom).size == 2
-  expect horizon(top: 73).witnesses(row, 1, :zoom).size == 2
+  expect horizon(top: 106).witnesses(row, 1, slight(:zoom)).is_empty()
+  expect horizon(top: 108).witnesses(row, 1, slight(:zoom)).size == 2
+  expect horizon(top: 73).witnesses(row, 1, slight(:zoom)).size == 2
 }
 
 test "a zoom is about the suspect's own center, and not its neighbor's" {
@@ -171,8 +175,8 @@ test "a zoom is about the suspect's own center, and not its neighbor's" {
     cabinet: Rect { left: 200, top: 50, width: 200, height: 200 },
   }
 
-  expect horizon(top: 95).witnesses([set_at(0), lower], 0, :zoom).is_empty()
-  expect horizon(top: 95).witnesses([set_at(0), lower], 1, :zoom) == Set.of([0])
+  expect horizon(top: 95).witnesses([set_at(0), lower], 0, slight(:zoom)).is_empty()
+  expect horizon(top: 95).witnesses([set_at(0), lower], 1, slight(:zoom)) == Set.of([0])
 }
 
 test "an upright edge joins a set to those above and below, and shows only a sideways shift" {
@@ -189,8 +193,46 @@ test "an upright edge joins a set to those above and below, and shows only a sid
     soon: [Shape { color: 0xffffff, outline: outline.map(point => point + Point(1, 0)) }],
   }
 
-  expect glimpse.witnesses(column, 1, :horizontal) == Set.of([0, 2])
-  expect glimpse.witnesses(column, 1, :vertical).is_empty()
+  expect glimpse.witnesses(column, 1, slight(:horizontal)) == Set.of([0, 2])
+  expect glimpse.witnesses(column, 1, slight(:vertical)).is_empty()
+}
+
+// The middle set's witnesses, if it's late by this many grains and so shows this picture.
+fn witnesses_of_late(grains: Int, late: List<Shape>) -> Set<Int> {
+  fault = Fault { knob: :timing, clicks: -2, step: grains / 2 }
+  Glimpse { ..horizon(), late }.witnesses(row, 1, fault)
+}
+
+test "however fast an outline moves, it has to be out by 1 px at the largest size, and less below" {
+  ((grains, least), way) = (each((40, 1.0), (20, 0.5), (8, 0.2), (2, 0.2)), each(-1.0, 1.0))
+  for (gap, count) in [(0.0, 0), (least - 0.01, 0), (least + 0.01, 2)] {
+    expect witnesses_of_late(grains, [slab(0xffffff, -50, 650, 100.0 + gap * way)]).size == count
+  }
+}
+
+// The middle screen runs from 220 to 380 px across, and its shadow is 9 px wide.
+test "an outline isn't broken if the faulty set's crosses it at the screen's edge, or in the shadow" {
+  for (x, sets) in [(210.0, [0, 2][..]), (220.0, [2][..]), (226.0, [2][..]), (378.0, [0][..])] {
+    outline = [Point(x - 500.0, 0), Point(x + 500.0, 200), Point(x - 500.0, 900)]
+    expect witnesses_of_late(40, [Shape { color: 0xffffff, outline }]) == Set.of(sets)
+  }
+}
+
+test "an outline isn't broken if another of its color takes its place" {
+  moved = slab(0xffffff, -50, 650, 150)
+  expect witnesses_of_late(40, [slab(0xffffff, -50, 300, 100), moved]) == Set.of([2])
+  expect witnesses_of_late(40, [slab(0xff0000, -50, 300, 100), moved]) == Set.of([0, 2])
+}
+
+test "a shift doesn't break a stripe's edge if it brings the next stripe's there" {
+  glimpse = Glimpse {
+    now: horizon().now + [slab(0xffffff, -50, 650, 130)],
+    soon: horizon().soon + [slab(0xffffff, -50, 650, 129)],
+  }
+
+  for (clicks, count) in [(3, 0), (2, 2), (-3, 2)] {
+    expect glimpse.witnesses(row, 1, Fault { knob: :vertical, clicks, step: 10 }).size == count
+  }
 }
 
 // Speeds are worked out as if the two pictures were a blink apart.
@@ -199,10 +241,15 @@ test "a film's witnesses come from its picture at that moment, and the one a bli
   var rng = random.new(1)
   sets = heap.stack(edit rng)
   for seconds in [0.0, 7.3, 18.1] {
-    glimpse = Glimpse { now: channel.picture(seconds), soon: channel.picture(seconds + blink) }
+    glimpse = Glimpse {
+      now: channel.picture(seconds),
+      soon: channel.picture(seconds + blink),
+      late: channel.picture(seconds - 0.1),
+    }
+
     for set in 0..sets.size {
-      expect witnesses(sets, channel, set, :timing, seconds)
-        == glimpse.witnesses(sets, set, :timing)
+      expect witnesses(sets, channel, set, slight(:timing), seconds)
+        == glimpse.witnesses(sets, set, slight(:timing))
     }
   }
 }
@@ -212,7 +259,7 @@ test "a film's starting again gives no set a second witness" {
   var rng = random.new(7)
   sets = heap.stack(edit rng)
   (set, seconds) = (each(0, 1), each(0.0, loop_seconds - 0.000001))
-  expect witnesses(sets, :fair, set, :horizontal, seconds).size == 1
+  expect witnesses(sets, :fair, set, slight(:horizontal), seconds).size == 1
 }
 
 // These glimpses follow on from each other, so a jump anywhere in the film would fall within one.
@@ -221,7 +268,7 @@ test "nothing in the window jumps within a glimpse, so every speed is a real one
   channel = each(Channel.all)
   window = Rect { left: 0, top: 0, width: window_width, height: window_height }
   for step in 0..1200 {
-    glimpse = Glimpse(channel, (F64(step) + 0.5) * blink)
+    glimpse = Glimpse(channel, slight(:zoom), (F64(step) + 0.5) * blink)
     for i, shape in glimpse.now {
       for corner, at in shape.outline {
         if window.contains(at) {

@@ -26,11 +26,11 @@ test "a step is a quarter of a second, and goes round the loop both ways" {
     == "23.75 s, 23.50 s, 23.75 s, 0.00 s, 0.25 s"
 }
 
-// This film has a lone witness at 1.49 s and 1.74 s, and for the seven quarters before it opens.
+// This film has a lone witness at 1.74 s and 1.99 s, and for the seven quarters before it opens.
 test "a step passes over the pictures that lack two witnesses, even across the loop's join" {
-  puzzle = next_puzzle(Logbook {}, 120)
-  expect labels_after(puzzle, puzzle.opening, [:on, :on, :back, :back, :back, :on])
-    == "1.24 s, 1.99 s, 1.24 s, 0.99 s, 22.99 s, 0.99 s"
+  puzzle = next_puzzle(Logbook {}, 408)
+  expect labels_after(puzzle, puzzle.opening, [:on, :on, :on, :back, :back, :back, :back, :on])
+    == "1.24 s, 1.49 s, 2.24 s, 1.49 s, 1.24 s, 0.99 s, 22.99 s, 0.99 s"
 }
 
 test "from any pause, a lap of steps shows each quarter that has two witnesses, and so does one back" {
@@ -40,9 +40,7 @@ test "from any pause, a lap of steps shows each quarter that has two witnesses, 
   start = puzzle.still_from(each(0.1, 1000.0 / 7.0))
   clear = List
     .filled_by(96, i => start + 0.25 * F64(i))
-    .filter(
-      time => witnesses(puzzle.sets, channel, puzzle.culprit, puzzle.fault.knob, time).size >= 2
-    )
+    .filter(time => witnesses(puzzle.sets, channel, puzzle.culprit, puzzle.fault, time).size >= 2)
   expect clear.size > 48
 
   var at = Playhead(start)

@@ -1,3 +1,4 @@
+import ./chalk
 import ./heap
 import ./logbook { Job, Logbook }
 import ./puzzle { next_puzzle }
@@ -28,4 +29,11 @@ test "a seed repeats its practice puzzles, and none has the heap of another, or 
   }
 
   expect heaps.all(sets => heaps.count(other => other == sets) == 1)
+}
+
+test "the smallest fault of each kind is dealt on each channel, and opens with two chalk lines" {
+  set_time_limit(120s)
+  choices = Choices { kind: each(Kind.all), rung: 9, channel: each(Channel.all) }
+  puzzle = Practice(choices, 9, 0).round.puzzle
+  expect puzzle.fault.size() == 2 and chalk.lines(puzzle, puzzle.opening).size >= 2
 }

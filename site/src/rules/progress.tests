@@ -113,3 +113,13 @@ test "tabs that miss each other's moves play as one player would, who never save
     text = json.encode(stored)
   }
 }
+
+// This was saved when the seed's fault was in Set 7, and Set 10 was a wrong pick.
+test "a job that was saved under other rules of evidence gives way, and its score is kept" {
+  line = Job { kind: :position, size: 30, was_noticed: false, was_seamless: true }
+  work = Work { cleared: [9], finding: :later_pick, dials: [-5, 0, 0, 0, 0], is_melted: true }
+  docket = Docket { number: 0, seed: 120, work, has_hint: false, is_closed: false }
+  expect next_puzzle(Logbook {}, 120).culprit == 9
+  expect Progress.open(Saved { jobs: [line], in_hand: docket }, 120, false)
+    == Progress(Logbook { jobs: [line] }, 120)
+}

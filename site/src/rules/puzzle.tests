@@ -5,7 +5,7 @@ import ./logbook { Job }
 fn watch(puzzle: Puzzle) -> List<Int> {
   List.filled_by(480, step => {
     seconds = F64(step) / 20.0
-    witnesses(puzzle.sets, puzzle.channel, puzzle.culprit, puzzle.fault.knob, seconds).size
+    witnesses(puzzle.sets, puzzle.channel, puzzle.culprit, puzzle.fault, seconds).size
   })
 }
 
@@ -54,17 +54,21 @@ test "a pause skips only the moments that aren't clear, on any lap of the film" 
 
 test "a film that has a lone witness at 0 s opens later, on a picture that has two" {
   puzzle = deal(3, :sea, :timing, 12)
-  expect witnesses(puzzle.sets, :sea, puzzle.culprit, :timing, 0.0).size == 1
-  expect witnesses(puzzle.sets, :sea, puzzle.culprit, :timing, puzzle.opening).size >= 2
+  expect witnesses(puzzle.sets, :sea, puzzle.culprit, puzzle.fault, 0.0).size == 1
+  expect witnesses(puzzle.sets, :sea, puzzle.culprit, puzzle.fault, puzzle.opening).size >= 2
 }
 
 test "on every channel, many of the sets could be the faulty one" {
   set_time_limit(120s)
   channel = each(Channel.all)
-  var rng = random.new(3)
-  sets = heap.stack(edit rng)
-  expect List.filled_by(sets.size, i => i).count(set => has_evidence(sets, channel, set, :timing))
-    >= 6
+  fault = Fault { knob: :timing, clicks: -3, step: 4 }
+  counts = [3, 4, 5].map(seed => {
+    var rng = random.new(seed)
+    sets = heap.stack(edit rng)
+    List.filled_by(sets.size, i => i).count(set => has_evidence(sets, channel, set, fault))
+  })
+
+  expect counts.all(count => count >= 5)
 }
 
 test "a day's puzzles follow the logbook, for a player who notices all but the tilts" {
@@ -88,10 +92,11 @@ test "a day's puzzles follow the logbook, for a player who notices all but the t
 test "every knob's fault has somewhere to hide, on every channel and in each of three heaps" {
   set_time_limit(120s)
   (channel, knob) = (each(Channel.all), each(Knob.all))
+  fault = Fault { knob, clicks: -2, step: each(1, 20) }
   for seed in 0..3 {
     var rng = random.new(seed)
     sets = heap.stack(edit rng)
-    expect List.filled_by(sets.size, i => i).any(set => has_evidence(sets, channel, set, knob))
+    expect List.filled_by(sets.size, i => i).any(set => has_evidence(sets, channel, set, fault))
   }
 }
 

@@ -1,6 +1,6 @@
 // A picture is a list of flat shapes, from back to front. The same list is painted and searched
 // for evidence, so the search can't count on an outline that isn't drawn.
-import ./geometry { Point }
+import ./geometry { Point, Segment }
 
 // A color is written 0xRRGGBB.
 pub type Color = Int where 0 <= it <= 0xffffff
@@ -36,6 +36,16 @@ pub fn Shape.covers(self, point: Point) -> Bool {
   is_inside
 }
 
+// Whether any of the outline is closer to this segment than `reach`.
+pub fn Shape.comes_near(self, segment: Segment, reach: F64) -> Bool {
+  for i, from in @outline {
+    edge = Segment { from, to: @outline[(i + 1) % @outline.size] }
+    if edge.is_near(segment, reach) { return true }
+  }
+
+  false
+}
+
 // A shape that covers the same points between these two heights, and is far quicker to ask. It
 // leaves out each corner whose two edges lie wholly above them, or wholly below.
 pub fn Shape.between(self, top: F64, bottom: F64) -> Shape {
@@ -68,4 +78,27 @@ pub fn blend(under: Color, over: Color, opacity: Percent) -> Color {
     (from, to) = ((under >> shift) & 0xff, (over >> shift) & 0xff)
     ((from * (100 - opacity) + to * opacity + 50) / 100) << shift
   })
+}
+
+// The part of an outline between two places, with every corner on the way. A place counts the
+// corners before it, and the part of an edge.
+pub fn stretch(outline: [Point], from: F64, to: F64) -> List<Point> {
+  var points: List<Point> = [point_at(outline, from)], place = from.floor() + 1.0
+  while place < to {
+    points.push(corner(outline, place))
+    place += 1.0
+  }
+
+  points.push(point_at(outline, to))
+  points
+}
+
+pub fn point_at(outline: [Point], place: F64) -> Point {
+  from = corner(outline, place)
+  from + (corner(outline, place.floor() + 1.0) - from) * (place - place.floor())
+}
+
+// The last corner at or before a place. An outline is closed, so places go round and round.
+pub fn corner(outline: [Point], place: F64) -> Point {
+  outline[place.floor().to_int_clamped().floor_mod(outline.size)]
 }
