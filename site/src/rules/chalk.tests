@@ -223,3 +223,38 @@ test "every paused picture has two lines, and the fault really breaks each one's
     }
   }
 }
+
+// A ring has 97 corners round its outside, and then as many round its inside.
+fn crosses_a_ring(picture: [Shape], line: ChalkLine) -> Bool {
+  for shape in picture {
+    if shape.outline.size != 194 { continue }
+    for (outside, inside) in [(0, 193), (96, 97)] {
+      (from, to) = (shape.outline[outside], shape.outline[inside])
+      for i in 1..line.points.size {
+        (a, b) = (line.points[i - 1], line.points[i])
+        if (b - a).length() > 0.01 and [a, b].all(at => distance(at, from, to) < 0.001) {
+          return true
+        }
+      }
+    }
+  }
+
+  false
+}
+
+// The last two have had a witness that only a cut joined to the faulty set: on a ripple, and where
+// the halves of the planet's rings meet.
+test "no line crosses from one edge of a ring to the other" {
+  set_time_limit(120s)
+  puzzle = match each(0..4) {
+    0 => Practice(Choices { kind: :timing, channel: :balloons }, 25, 2).round.puzzle
+    1 => Practice(Choices { channel: :orbit }, 39, 1).round.puzzle
+    2 => deal(647, :fair, :scale, 30)
+    else => deal(81, :orbit, :position, 2)
+  }
+
+  for seconds in lap(puzzle) {
+    (picture, drawn) = (puzzle.channel.picture(seconds), lines(puzzle, seconds))
+    expect drawn.size >= 2 and not drawn.any(line => crosses_a_ring(picture, line))
+  }
+}
