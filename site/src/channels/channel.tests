@@ -1,5 +1,5 @@
 import /site/src/rules/geometry { Point }
-import /site/src/rules/shape { color_at }
+import /site/src/rules/shape { Shape, color_at }
 
 test "a channel keeps the same shapes and corners all through its film" {
   channel = each(Channel.all)
@@ -31,4 +31,28 @@ test "a film repeats every 24 seconds, and a late set starts on its end" {
   }
 
   expect channel.picture(23.25) != channel.picture(23.0)
+}
+
+fn is_ring(shape: Shape) -> Bool { shape.outline.size == 194 }
+
+// A cut has its own shape on both sides, or else the two halves of one ring.
+test "in every film, just the edges that cut through a ring are marked as cuts" {
+  set_time_limit(120s)
+  picture = each(Channel.all).picture(each(0.3, 7.1, 19.25))
+  for shape in picture {
+    parts = if is_ring(shape) {
+      picture.filter(it => is_ring(it) and it.color == shape.color)
+    } else {
+      [shape]
+    }
+
+    for corner, from in shape.outline {
+      edge = shape.outline[(corner + 1) % shape.outline.size] - from
+      if edge.length() < 1.0 { continue }
+      aside = Point(-edge.y, edge.x) / edge.length() * 0.1
+      sides = [from + edge / 2.0 + aside, from + edge / 2.0 - aside]
+      is_cut = sides.all(side => parts.any(part => part.covers(side)))
+      expect is_cut == not shape.is_uncut(F64(corner), F64(corner + 1))
+    }
+  }
 }

@@ -67,6 +67,7 @@ pub fn Sketch.ring(edit self, color: Color, center: Point, inner: F64, outer: F6
   @arc(color, center, inner, outer, 0, tau)
 }
 
+// A part of a ring, whose ends are to be hidden by the rest.
 pub fn Sketch.arc(
   edit self,
   color: Color,
@@ -79,7 +80,8 @@ pub fn Sketch.arc(
   steps = 96
   spokes = List.filled_by(steps + 1, i => polar(1, from + (to - from) * F64(i) / F64(steps)))
   outside = spokes.map(spoke => center + spoke * outer)
-  @fill(color, outside + spokes.reversed().map(spoke => center + spoke * inner))
+  outline = outside + spokes.reversed().map(spoke => center + spoke * inner)
+  @shapes.push(Shape { outline, color, cuts: [steps, 2 * steps + 1] })
 }
 
 // Rings that spread from a point, and move out by one place as `progress` goes up by 1.
@@ -143,7 +145,7 @@ pub fn Sketch.place(edit self, figure: Sketch, at: Point, scale: F64 = 1.0, angl
   (right, down) = (polar(scale, angle), polar(scale, angle + pi / 2.0))
   for shape in figure.shapes {
     outline = shape.outline.map(point => at + right * point.x + down * point.y)
-    @shapes.push(Shape { outline, color: shape.color, opacity: shape.opacity })
+    @shapes.push(Shape { outline, color: shape.color, opacity: shape.opacity, cuts: shape.cuts })
   }
 }
 

@@ -52,7 +52,7 @@ spec fn are_in_order(found: [ChalkLine]) -> Bool {
   }
 }
 
-// The line is a stretch of an outline that makes its set a witness.
+// The line is a stretch of an outline that makes its set a witness, and takes no cut.
 spec fn ChalkLine.is_true(
   self,
   glimpse: Glimpse,
@@ -68,6 +68,7 @@ spec fn ChalkLine.is_true(
 spec fn ChalkLine.follows(self, link: Link, picture: [Shape]) -> Bool {
   0 <= link.shape < picture.size
     and identical(@points, stretch(picture[link.shape].outline, @from, @to))
+    and picture[link.shape].is_uncut(@from, @to)
 }
 
 fn lines_in(glimpse: Glimpse, sets: [Television], suspect: Int, fault: Fault) -> List<ChalkLine> {

@@ -148,6 +148,15 @@ pub data Link { shape: Int, here: Sighting, there: Sighting }
 
 pub fn Link.witness(self) -> Int { @there.screen }
 
+// The places on its outline where it starts and ends.
+pub fn Link.span(self) -> (F64, F64) {
+  if @here.place < @there.place { (@here.place, @there.place) } else { (@there.place, @here.place) }
+}
+
+pub spec fn Link.is_uncut(self, picture: [Shape]) -> Bool {
+  0 <= @shape < picture.size and picture[@shape].is_uncut(@span().0, @span().1)
+}
+
 // Whether this link makes that set a witness.
 pub spec fn Link.tells(self, set: Int, picture: [Shape]) -> Bool {
   @there.screen == set and @is_seen_moving(picture)
@@ -158,6 +167,8 @@ pub fn Glimpse.links(self, sets: [Television], suspect: Int, fault: Fault) -> Li
   claim every link in result {
     link.here.screen == suspect and is_neighbor(sets, suspect, link.there.screen)
   }
+
+  claim every link in result { link.is_uncut(@now) }
 
   screens = sets.map(set => set.screen().inset(screen_edge))
   nearby = screens[suspect].inset(-longest_hidden)
@@ -182,8 +193,8 @@ pub fn Glimpse.links(self, sets: [Television], suspect: Int, fault: Fault) -> Li
 // all.
 fn Glimpse.is_broken(self, link: Link, screen: Rect, fault: Fault) -> Bool {
   (shape, found) = (@now[link.shape], distortion.as_found(fault))
-  (here, there) = (link.here.place, link.there.place)
-  points = stretch(shape.outline, min(here, there), max(here, there))
+  (start, end) = link.span()
+  points = stretch(shape.outline, start, end)
 
   // Taking the link back into the film is far quicker than distorting the whole picture.
   gap = least_gap(fault) / found.scale

@@ -17,8 +17,17 @@ pub fn brightness(color: Color) -> Int {
 
 pub type Percent = Int where 0 <= it <= 100
 
-// The outline is closed, so its last point joins its first.
-pub data Shape { outline: List<Point>, color: Color, opacity: Percent = 100 }
+// The outline is closed, so its last point joins its first. A ring's has to cut through the ring to
+// get from its outside to its inside, and nothing shows there. `cuts` has the first corner of each
+// such edge.
+pub data Shape { outline: List<Point>, color: Color, opacity: Percent = 100, cuts: List<Int> = [] }
+
+// Whether the outline takes no cut between two places, which may be up to a lap out either way.
+pub fn Shape.is_uncut(self, from: F64, to: F64) -> Bool {
+  @cuts.all(cut => {
+    [cut - @outline.size, cut, cut + @outline.size].all(at => to <= F64(at) or F64(at + 1) <= from)
+  })
+}
 
 // A point is inside if a ray from it crosses the outline an odd number of times.
 pub fn Shape.covers(self, point: Point) -> Bool {

@@ -25,3 +25,11 @@ test "a shape that's cut down to a band covers the same points in it" (corners: 
     }
   }
 }
+
+test "a stretch of outline may end at a cut, but not take any of it, on this lap or the next" {
+  shape = Shape { color: 0, outline: List.filled(8, Point {}), cuts: [3, 7] }
+  expect shape.is_uncut(0, 3) and shape.is_uncut(4, 7) and shape.is_uncut(8, 9)
+  for (from, to) in [(2.0, 3.1), (3.9, 5.0), (2.5, 4.5), (3.4, 3.6), (-0.1, 1.0), (9.0, 11.5)] {
+    expect not shape.is_uncut(from, to)
+  }
+}
