@@ -48,13 +48,13 @@ It's written in Stet, whose pages are experimental. This one has only been tried
 
 The evidence is checked on every deal, pause and step, which is why these hold. A deal tries sets and heaps until one passes. Finding the outlines that make a witness, and measuring their gaps, is only tested. So are which cabinets count as bordering, that a deal ends, and that a pause with too few witnesses skips only to the next moment with two.
 
-So "always evidence" means in every round and on every paused picture. While the film plays, it can have fewer than two witnesses for about 3 s, and about one deal in eight has an instant with none.
+So "always evidence" means in every round and on every paused picture. While the film plays, it can have fewer than two witnesses for 3 or 4 s, and about one deal in nine has an instant with none.
 
-**A step can be taken back.** It's proved that from any picture with two witnesses, a step either way and then one the other way gives the very same time. It's also proved that a step goes to the nearest quarter in its direction that has two witnesses, and makes no sound. It would stay put only if no other quarter had two. In 2,000 deals, at least 61 of the 96 quarters did, and the longest step was 3.25 s. Turning quarters into seconds and showing the time are only tested, and so is that a step leaves the job, the scorecard and other tabs alone.
+**A step can be taken back.** It's proved that from any picture with two witnesses, a step either way and then one the other way gives the very same time. It's also proved that a step goes to the nearest quarter in its direction that has two witnesses, and makes no sound. It would stay put only if no other quarter had two. In 2,000 deals, at least 60 of the 96 quarters did, and the longest step was 3.75 s. Turning quarters into seconds and showing the time are only tested, and so is that a step leaves the job, the scorecard and other tabs alone.
 
 **Each job follows the logbook.** It's proved that the channels take turns, and that a puzzle's fault is of a kind that has come up least, at the size worked out for that kind. Working out that size is only tested: it goes two sizes down after a fault is noticed, and one up after a miss.
 
-The smallest sizes are meant to be beyond most eyes, so that everyone finds a limit. Those promises hold at every size. At the smallest, a witness's outline may break by just 0.2 px, and about two in five zooms and tilts open with none that breaks by a whole pixel.
+The smallest sizes are meant to be beyond most eyes, so that everyone finds a limit. Those promises hold at every size. At the smallest, a witness's outline may break by just 0.2 px, and about half the zooms and tilts open with no chalked outline that breaks by a whole pixel.
 
 **A job comes back as it was left.** What's saved is its seed and what you've done to it, and the puzzle is dealt again from those, so it keeps every rule above. It's proved that:
 
@@ -73,7 +73,9 @@ One right first pick counts as noticing, even if it was luck, and it stays on th
 
 **The chalk tells the truth.** It's proved that in any picture each witness has exactly one line, that no other set has any, and that each line is taken from an outline that makes its set a witness. That it's the right stretch of that outline, and reaches into both screens, is only tested.
 
-A line stops short where its outline goes behind something on a screen. Where a witness has several outlines, the chalk prefers one that can be seen for a fair way, and then one that the fault plainly breaks. There's one known flaw: a ring's outline includes an unseen cut from its outside to its inside, and about one telling outline in 10,000 takes that cut behind the frames. The chalk follows it only if the witness has no other. Ruling it out would change what a few seeds deal.
+A line stops short where its outline goes behind something on a screen. Where a witness has several outlines, the chalk prefers one that can be seen for a fair way, and then one that the fault plainly breaks. Behind the frames, it keeps to its outline even where something else covers that.
+
+A ring's outline includes unseen cuts, from its outside to its inside. It's proved that no edge that's marked as a cut is part of what makes a witness, or of a chalk line. That the films mark all their rings' cuts is only tested.
 
 **Practice never changes the scorecard or the job in hand, and that job has no chalk before its melt.** It's proved that:
 
@@ -102,6 +104,6 @@ No test listens to the sounds, looks at the score table's rows under the pointer
 
 ## The code
 
-In site/src, rules/ has the rules and their claims, with the job in hand in progress.stet, a tab's room and switches in tab.stet and stepping in playhead.stet, channels/ has the films as lists of shapes, and paint/ puts them on the canvas. game.stet has the state and saves it, and the files beside it have the views.
+In site/src, rules/ has the rules and their claims, with the job in hand in progress.stet, a tab's room and switches in tab.stet and stepping in playhead.stet, channels/ has the films as lists of shapes, and paint/ puts them on the canvas. game.stet has the state and saves it, and the files beside it have the views. The scripts in test/ drive the built site in Chromium, for what a page test can't set up.
 
 The page uses Stet's look, icons, data table, dialogs and tooltips. It leaves out widgets/shortcuts, since its only keys belong to the focused knob, and widgets/toasts, since its messages belong on the bench and mustn't cover the picture. The switches and the practice room's lists are the browser's own, which need no widget. The knobs are written by hand, as no part turns.

@@ -5,7 +5,7 @@ import ./fault { Fault }
 import ./geometry { Point, Rect }
 import ./heap { Television }
 import ./puzzle { Puzzle }
-import ./shape { Shape, corner, point_at, stretch }
+import ./shape { Shape, corner, point_at, stretch, uncut_stretches_join }
 
 // At each end, a line goes on across the screen for as long as its outline can be seen there, up
 // to this many strides of this many pixels.
@@ -106,6 +106,7 @@ fn best_line(
   sets: [Television],
   fault: Fault,
 ) -> ChalkLine? {
+  proved require every link in links { link.is_uncut(picture) }
   claim (result is not none) == (any link in links { link.tells(set, picture) })
   claim if result is some(line) {
     line.witness == set
@@ -121,19 +122,22 @@ fn best_line(
 
 // The flaws are yes or no, worst first. A finer score would have the chalk flicker between outlines
 // that are about as good.
-data Trace { line: ChalkLine, flaws: (Bool, Bool, Bool) }
+data Trace { line: ChalkLine, flaws: (Bool, Bool) }
 
 fn follow(link: Link, picture: [Shape], sets: [Television], fault: Fault) -> Trace {
+  proved require link.is_uncut(picture)
   claim result.line.witness == link.there.screen and result.line.follows(link, picture)
 
   (here, there, shape) = (link.here, link.there, picture[link.shape])
   (first, last) = if here.place < there.place { (here, there) } else { (there, here) }
   (from, back) = reach(picture, link.shape, first.place, -1.0, sets[first.screen].screen())
   (to, on) = reach(picture, link.shape, last.place, 1.0, sets[last.screen].screen())
+  proof uncut_stretches_join(shape, from, first.place, last.place)
+  proof uncut_stretches_join(shape, from, last.place, to)
   points = stretch(shape.outline, from, to)
   is_faint = here.break_by(fault.knob, sets[here.screen].screen().center()) < fair_break
   Trace {
-    flaws: (cuts_through(shape, points), min(back, on) < fair_strides, is_faint),
+    flaws: (min(back, on) < fair_strides, is_faint),
     line: ChalkLine { witness: link.witness(), from, to, points },
   }
 }
@@ -141,12 +145,21 @@ fn follow(link: Link, picture: [Shape], sets: [Television], fault: Fault) -> Tra
 // Goes along an outline from a place on a screen, forward if `way` is 1 and back if it's -1.
 // Returns the place where it stops, and how many strides that took.
 fn reach(picture: [Shape], shape: Int, start: F64, way: F64, screen: Rect) -> (F64, Int) {
+  claim identical(result.0, start)
+    or (if way > 0.0 {
+      picture[shape].is_uncut(start, result.0)
+    } else {
+      picture[shape].is_uncut(result.0, start)
+    })
+
   outline = picture[shape].outline
   (height, margin) = (point_at(outline, start).y, stride * F64(most_strides + 1))
   band = picture.map(it => it.between(height - margin, height + margin))
   var place = start
   for strides in 0..most_strides {
     next = step(outline, place, way)
+    (from, to) = if way > 0.0 { (start, next) } else { (next, start) }
+    if not picture[shape].is_uncut(from, to) { return (place, strides) }
     at = point_at(outline, next)
     normal = normal_to(corner(outline, next), corner(outline, next.floor() + 1.0))
     if not screen.contains(at) or not is_seen(band, shape, at, normal) { return (place, strides) }
@@ -166,19 +179,6 @@ fn step(outline: [Point], start: F64, way: F64) -> F64 {
     if length > left { return place + (next - place) * left / length }
     (place, left) = (next, left - length)
   }
-}
-
-// A ring's outline cuts through the ring, to get from its outside to its inside. Nothing shows
-// there.
-fn cuts_through(shape: Shape, points: [Point]) -> Bool {
-  for i in 1..points.size {
-    (from, to) = (points[i - 1], points[i])
-    if from == to { continue }
-    (middle, aside) = ((from + to) / 2.0, normal_to(from, to) * 0.25)
-    if shape.covers(middle + aside) and shape.covers(middle - aside) { return true }
-  }
-
-  false
 }
 
 fn normal_to(from: Point, to: Point) -> Point {

@@ -74,13 +74,29 @@ test "of a witness's outlines, the chalk takes one that the fault plainly breaks
   expect lines_of([steep]).size == 1 and found.size == 1 and runs(found[0], 308, 492, 145)
 }
 
-// This shape's outline goes into it and out again, behind the frames, as a ring's does.
-test "of a witness's outlines, the chalk avoids one that cuts through its own shape" {
-  slit = polygon(0xffffff, [
-    (210, 60), (400, 60), (400, 90), (400, 60), (650, 60), (650, 300), (210, 300),
-  ])
-  found = lines_of([slit, slab(0x0000ff, 210, 650, 120)])
-  expect lines_of([slit]).size == 1 and found.size == 1 and runs(found[0], 308, 492, 120)
+// A horizon whose outline goes into its shape and out again, as a ring's does.
+fn slit(x: F64) -> Shape {
+  corners = [
+    (210.0, 60.0),
+    (x, 60.0),
+    (x, 62.0),
+    (x, 60.0),
+    (650.0, 60.0),
+    (650.0, 300.0),
+    (210.0, 300.0),
+  ]
+  Shape { ..polygon(0xffffff, corners), cuts: [1, 2] }
+}
+
+test "an outline that takes a cut behind the frames makes no witness, and has no line" {
+  found = lines_of([slit(400), slab(0x0000ff, 210, 650, 120)])
+  expect lines_of([slit(400)]).is_empty() and found.size == 1 and runs(found[0], 308, 492, 120)
+}
+
+test "a line stops short of a cut on either screen, even one that a stride would pass over" {
+  (left, right) = (lines_of([slit(341)]), lines_of([slit(459)]))
+  expect left.size == 1 and runs(left[0], 344, 492, 60)
+  expect right.size == 1 and runs(right[0], 308, 456, 60)
 }
 
 fn distance(at: Point, from: Point, to: Point) -> F64 {

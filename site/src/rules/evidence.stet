@@ -153,8 +153,9 @@ pub fn Link.span(self) -> (F64, F64) {
   if @here.place < @there.place { (@here.place, @there.place) } else { (@there.place, @here.place) }
 }
 
-pub spec fn Link.is_uncut(self, picture: [Shape]) -> Bool {
-  0 <= @shape < picture.size and picture[@shape].is_uncut(@span().0, @span().1)
+pub fn Link.is_uncut(self, picture: [Shape]) -> Bool {
+  (start, end) = @span()
+  0 <= @shape < picture.size and picture[@shape].is_uncut(start, end)
 }
 
 // Whether this link makes that set a witness.
@@ -180,6 +181,7 @@ pub fn Glimpse.links(self, sets: [Television], suspect: Int, fault: Fault) -> Li
       is_link = here.screen == suspect
         and are_neighbors(sets[suspect], sets[there.screen])
         and here.break_by(fault.knob, screens[suspect].center()) >= least_break
+        and link.is_uncut(@now)
         and @is_broken(link, sets[suspect].screen(), fault)
       if is_link { found.push(link) }
     }

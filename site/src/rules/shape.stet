@@ -20,13 +20,18 @@ pub type Percent = Int where 0 <= it <= 100
 // The outline is closed, so its last point joins its first. A ring's has to cut through the ring to
 // get from its outside to its inside, and nothing shows there. `cuts` has the first corner of each
 // such edge.
-pub data Shape { outline: List<Point>, color: Color, opacity: Percent = 100, cuts: List<Int> = [] }
+pub data Shape { outline: List<Point>, color: Color, opacity: Percent = 100, cuts: List<Size> = [] }
 
 // Whether the outline takes no cut between two places, which may be up to a lap out either way.
 pub fn Shape.is_uncut(self, from: F64, to: F64) -> Bool {
+  lap = @outline.size
   @cuts.all(cut => {
-    [cut - @outline.size, cut, cut + @outline.size].all(at => to <= F64(at) or F64(at + 1) <= from)
+    [cut - lap, cut, cut + lap].all(at => to <= F64(at) or F64(at) < from.floor())
   })
+}
+
+pub proof fn uncut_stretches_join(shape: Shape, from: F64, middle: F64, to: F64) {
+  claim if shape.is_uncut(from, middle) and shape.is_uncut(middle, to) { shape.is_uncut(from, to) }
 }
 
 // A point is inside if a ray from it crosses the outline an odd number of times.
