@@ -240,3 +240,42 @@ test "a job that's played across tabs and reloads goes just as it does in one ta
     for tab in tabs { expect sight(tab) == sight(alone) }
   }
 }
+
+// People's browsers hold this text, so no renaming in the code may change it.
+test "what's saved is just the logbook's lines, the job's seed and what was done to it" {
+  tab = open_shop()
+  click_all(tab, ["Set 1", "Set 13", "Hint", "Turn Vertical down", "Turn Zoom up"])
+  tab.click("Melt the frames")
+  expect stored_text(tab)
+    == `{"jobs":[{"kind":"position","size":30,"was_noticed":false,"was_seamless":false}],`
+      + `"in_hand":{"number":0,"seed":9,`
+      + `"work":{"cleared":[0],"finding":"later_pick","dials":[0,-1,1,0,0],"is_melted":true},`
+      + `"has_hint":true,"is_closed":false}}`
+}
+
+test "a tab that couldn't save does so again once there's room, with the moves that it had made" {
+  set_time_limit(120s)
+  tab = open_shop()
+  tab.store(:local, "logbook", none, is_heard: false)
+  tab.set_storage_full(true)
+  tab.reload()
+  click_all(tab, ["Dismiss", "Set 13"])
+  expect tab.stored_keys(:local).is_empty()
+  tab.set_storage_full(false)
+  tab.click("Turn Vertical down")
+  tab.reload()
+  expect heading(tab) == "Well spotted!" and knobs(tab) == "0 -1 0 0 0"
+}
+
+test "only a whole number counts as a seed, so nothing else replaces a job that isn't begun" {
+  set_time_limit(120s)
+  tab = open_shop()
+  saved = stored_text(tab)
+  for address in ["/?seed=abc", "/?seed=", "/?seed=9.5"] {
+    tab.visit(address)
+    expect has_heap_of(tab, first_puzzle()) and stored_text(tab) == saved
+  }
+
+  tab.click("Set 13")
+  expect heading(tab) == "Well spotted!"
+}

@@ -55,3 +55,15 @@ test "the hint lights the knob that's out" {
   tab.click("Hint")
   expect tab.texts(css(".lit .name")) == [first_puzzle().fault.knob.label]
 }
+
+test "the left arrow stops at the lower stop, and the verdict counts each click that was made" {
+  tab = open_shop()
+  tab.click("Set 13")
+  for _ in 0..10 { tab.press_in("Timing", "left") }
+  expect readings(tab) == "0 0 0 0 -8"
+  tab.press_in("Timing", "up")
+  expect readings(tab) == "0 0 0 0 -7"
+  tab.click("Melt the frames")
+  expect tab.texts(css(".reading[aria-pressed=true] > *"))
+    == ["Your repair", "30 px too high", "1750 ms late"]
+}

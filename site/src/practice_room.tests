@@ -212,3 +212,22 @@ test "on a phone that's held sideways, the certificate's Practice isn't hidden o
   (practice, tomorrow) = (tab.bounding_box("Practice"), tab.bounding_box("Open up tomorrow"))
   expect tab.is_focused("Practice") and 0.0 <= practice.y <= tomorrow.y - practice.height
 }
+
+fn lit_knobs(tab: BrowserTab) -> List<Text> { tab.texts(css(".lit .name")) }
+
+test "a hint in practice outlasts All to 0, but reaches neither the next puzzle nor the job" {
+  set_time_limit(120s)
+  tab = open_shop()
+  click_all(tab, ["Set 13", "Practice", "Show me which", "Hint"])
+  expect lit_knobs(tab) == ["Horizontal"]
+  click_all(tab, ["Turn Zoom up", "Turn Tilt down"])
+  expect knobs(tab) == "0 0 +1 -1 0"
+  tab.click("All to 0")
+  expect knobs(tab) == "0 0 0 0 0" and lit_knobs(tab) == ["Horizontal"]
+  click_all(tab, ["Another one", "Show me which"])
+  expect lit_knobs(tab).is_empty()
+  tab.click("Hint")
+  expect lit_knobs(tab).size == 1
+  tab.click("Back to the shop")
+  expect heading(tab) == "Well spotted!" and lit_knobs(tab).is_empty()
+}

@@ -196,3 +196,30 @@ test "on a phone that's held sideways, the certificate opens with its rank in si
   wait(1s)
   expect tab.bounding_box(css(".certificate h2")).y >= tab.bounding_box(css("dialog")).y
 }
+
+test "the rank changes at just these edges" {
+  set_time_limit(120s)
+  tab = open_shop()
+
+  // Each row has the smallest sizes noticed, a kind at a time, and how the last of them reads.
+  for (grains, reading, title) in [
+    ([12][..], "12 px", "Window shopper"),
+    ([8][..], "8 px", "Aerial wiggler"),
+    ([2, 20][..], "12.0%", "Aerial wiggler"),
+    ([2, 16][..], "9.6%", "Bench apprentice"),
+    ([2, 2, 40][..], "16.0°", "Bench apprentice"),
+    ([2, 2, 30][..], "12.0°", "Service engineer"),
+    ([2, 2, 3][..], "1.2°", "Service engineer"),
+    ([2, 2, 2][..], "0.8°", "Master of the vertical hold"),
+    ([2, 2, 2, 12][..], "300 ms", "Master of the vertical hold"),
+    ([2, 2, 2, 8][..], "200 ms", "Human test card"),
+  ] {
+    jobs = List.filled_by(grains.size, i => {
+      Job { kind: Kind.all[i], size: grains[i], was_noticed: true, was_seamless: true }
+    })
+
+    tab.store(:local, "logbook", json.encode(Logbook { jobs }))
+    expect tab.texts(css(".scorecard .gauge"))[grains.size - 1] == reading
+    expect tab.texts(css(".rank")) == [title]
+  }
+}
