@@ -60,15 +60,15 @@ test "a film that has a lone witness at 0 s opens later, on a picture that has t
 
 test "on every channel, many of the sets could be the faulty one" {
   set_time_limit(120s)
-  channel = each(Channel.all)
+  (channel, seed) = (each(Channel.all), each(3, 4, 5))
   fault = Fault { knob: :timing, clicks: -3, step: 4 }
-  counts = [3, 4, 5].map(seed => {
-    var rng = random.new(seed)
-    sets = heap.stack(edit rng)
-    List.filled_by(sets.size, i => i).count(set => has_evidence(sets, channel, set, fault))
-  })
+  var rng = random.new(seed)
+  sets = heap.stack(edit rng)
 
-  expect counts.all(count => count >= 5)
+  // Just two of these twelve heaps fall short of six.
+  least = if (channel, seed) is (:balloons, 3) | (:fair, 5) { 5 } else { 6 }
+  expect List.filled_by(sets.size, i => i).count(set => has_evidence(sets, channel, set, fault))
+    >= least
 }
 
 test "a day's puzzles follow the logbook, for a player who notices all but the tilts" {
