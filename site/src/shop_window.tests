@@ -362,9 +362,7 @@ test "a paused tab that follows another to a new job shows its frames, and its f
   expect some_pixels(tab) == framed
 }
 
-fn witnesses_at(puzzle: Puzzle, seconds: F64) -> Int {
-  witnesses(puzzle.sets, puzzle.channel, puzzle.culprit, puzzle.fault, seconds).size
-}
+fn witnesses_at(puzzle: Puzzle, seconds: F64) -> Int { witnesses(puzzle.placement(), seconds).size }
 
 test "a pause where the evidence lapses skips to the next picture that has two witnesses" {
   set_time_limit(120s)

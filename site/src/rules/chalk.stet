@@ -1,9 +1,7 @@
 // The chalk lines that draw the evidence. They're worked out from the film alone, so no knob can
 // move them.
 import ./evidence { Glimpse, Link, is_seen, witnesses }
-import ./fault { Fault }
 import ./geometry { Point, Rect }
-import ./heap { Television }
 import ./puzzle { Puzzle }
 import ./shape { Shape, corner, point_at, stretch, uncut_stretches_join }
 
@@ -23,26 +21,16 @@ pub data ChalkLine { witness: Int, from: F64, to: F64, points: List<Point> }
 
 // One line for each witness in this picture, in the order of their sets.
 pub fn lines(puzzle: Puzzle, seconds: F64) -> List<ChalkLine> {
-  spec glimpse = Glimpse(puzzle.channel, puzzle.fault, seconds)
-  claim if witnesses(
-    puzzle.sets, puzzle.channel, puzzle.culprit, puzzle.fault, seconds,
-  ) returns found {
+  claim if witnesses(puzzle.placement(), seconds) returns found {
     every set: Int {
       found.has(set) == (any line in result { line.witness == set })
     }
   }
 
   claim are_in_order(result)
-  claim every line in result {
-    line.is_true(glimpse, puzzle.sets, puzzle.culprit, puzzle.fault)
-  }
+  claim every line in result { line.is_true(Glimpse(puzzle.placement(), seconds)) }
 
-  lines_in(
-    Glimpse(puzzle.channel, puzzle.fault, seconds),
-    puzzle.sets,
-    puzzle.culprit,
-    puzzle.fault,
-  )
+  lines_in(Glimpse(puzzle.placement(), seconds))
 }
 
 // So no set has two.
@@ -53,14 +41,8 @@ spec fn are_in_order(found: [ChalkLine]) -> Bool {
 }
 
 // The line is a stretch of an outline that makes its set a witness, and takes no cut.
-spec fn ChalkLine.is_true(
-  self,
-  glimpse: Glimpse,
-  sets: [Television],
-  suspect: Int,
-  fault: Fault,
-) -> Bool {
-  any link in glimpse.links(sets, suspect, fault) {
+spec fn ChalkLine.is_true(self, glimpse: Glimpse) -> Bool {
+  any link in glimpse.links() {
     link.tells(@witness, glimpse.now) and @follows(link, glimpse.now)
   }
 }
@@ -71,21 +53,18 @@ spec fn ChalkLine.follows(self, link: Link, picture: [Shape]) -> Bool {
     and picture[link.shape].is_uncut(@from, @to)
 }
 
-fn lines_in(glimpse: Glimpse, sets: [Television], suspect: Int, fault: Fault) -> List<ChalkLine> {
+fn lines_in(glimpse: Glimpse) -> List<ChalkLine> {
   claim every set: Int {
-    (any line in result { line.witness == set })
-      == (any link in glimpse.links(sets, suspect, fault) { link.tells(set, glimpse.now) })
+    (any line in result { line.witness == set }) == glimpse.has_witness(set)
   }
 
   claim are_in_order(result)
-  claim every line in result { line.is_true(glimpse, sets, suspect, fault) }
+  claim every line in result { line.is_true(glimpse) }
 
-  links = glimpse.links(sets, suspect, fault)
+  links = glimpse.links()
   var found = List<ChalkLine>()
-  for set in 0..sets.size {
-    invariant every line in found {
-      line.witness < set and line.is_true(glimpse, sets, suspect, fault)
-    }
+  for set in 0..glimpse.placement.sets.size {
+    invariant every line in found { line.witness < set and line.is_true(glimpse) }
 
     invariant every link in links {
       if link.witness() < set and link.is_seen_moving(glimpse.now) {
@@ -93,29 +72,25 @@ fn lines_in(glimpse: Glimpse, sets: [Television], suspect: Int, fault: Fault) ->
       }
     }
 
-    if best_line(set, links, glimpse.now, sets, fault) is some(line) { found.push(line) }
+    if best_line(set, links, glimpse) is some(line) { found.push(line) }
   }
 
   found
 }
 
-fn best_line(
-  set: Int,
-  links: [Link],
-  picture: [Shape],
-  sets: [Television],
-  fault: Fault,
-) -> ChalkLine? {
-  proved require every link in links { link.is_uncut(picture) }
-  claim (result is not none) == (any link in links { link.tells(set, picture) })
+fn best_line(set: Int, links: [Link], glimpse: Glimpse) -> ChalkLine? {
+  proved require every link in links { link.is_uncut(glimpse.now) }
+  claim (result is not none) == (any link in links { link.tells(set, glimpse.now) })
   claim if result is some(line) {
     line.witness == set
-      and (any link in links { link.tells(set, picture) and line.follows(link, picture) })
+      and (any link in links {
+        link.tells(set, glimpse.now) and line.follows(link, glimpse.now)
+      })
   }
 
   links
-    .filter(link => link.witness() == set and link.is_seen_moving(picture))
-    .map(link => follow(link, picture, sets, fault))
+    .filter(link => link.witness() == set and link.is_seen_moving(glimpse.now))
+    .map(link => follow(link, glimpse))
     .min_by(it => it.flaws)
     .map(it => it.line)
 }
@@ -124,10 +99,11 @@ fn best_line(
 // that are about as good.
 data Trace { line: ChalkLine, flaws: (Bool, Bool) }
 
-fn follow(link: Link, picture: [Shape], sets: [Television], fault: Fault) -> Trace {
-  proved require link.is_uncut(picture)
-  claim result.line.witness == link.there.screen and result.line.follows(link, picture)
+fn follow(link: Link, glimpse: Glimpse) -> Trace {
+  proved require link.is_uncut(glimpse.now)
+  claim result.line.witness == link.there.screen and result.line.follows(link, glimpse.now)
 
+  (picture, sets, fault) = (glimpse.now, glimpse.placement.sets, glimpse.placement.fault)
   (here, there, shape) = (link.here, link.there, picture[link.shape])
   (first, last) = if here.place < there.place { (here, there) } else { (there, here) }
   (from, back) = reach(picture, link.shape, first.place, -1.0, sets[first.screen].screen())

@@ -1,5 +1,7 @@
 import /site/src/channels/channel { Channel }
-import ./fault { Kind, sizes }
+import ./fault { Fault, Kind, sizes }
+import ./heap { Television }
+import ./placement { Placement }
 import ./logbook { Logbook }
 import ./playhead { Playhead }
 import ./practice { Choices, Practice }
@@ -37,7 +39,9 @@ fn slab(color: Int, left: F64, right: F64, top: F64) -> Shape {
 // The middle set's lines, in a picture that's rising.
 fn lines_of(picture: List<Shape>) -> List<ChalkLine> {
   soon = picture.map(it => Shape { ..it, outline: it.outline.map(at => at - Point(0, 1)) })
-  lines_in(Glimpse { now: picture, soon }, row, 1, Fault { knob: :vertical, clicks: 2, step: 1 })
+  fault = Fault { knob: :vertical, clicks: 2, step: 1 }
+  placement = Placement { sets: row, channel: :sea, suspect: 1, fault }
+  lines_in(Glimpse { placement, now: picture, soon })
 }
 
 // Whether a line runs level between two places, give or take half of the 6 px between sightings.
@@ -129,7 +133,7 @@ test "all through a film, each witness has one line, along one outline from its 
   for tick in 0..40 {
     seconds = F64(tick) * 0.61
     (picture, drawn) = (channel.picture(seconds), lines(puzzle, seconds))
-    found = witnesses(puzzle.sets, channel, puzzle.culprit, puzzle.fault, seconds)
+    found = witnesses(puzzle.placement(), seconds)
     expect drawn.map(line => line.witness) == List.filled_by(13, i => i).filter(i => found.has(i))
     for line in drawn {
       points = line.points

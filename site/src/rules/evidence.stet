@@ -1,9 +1,10 @@
 // Decides where a fault could be seen, by following the film's outlines from screen to screen.
-import /site/src/channels/channel { Channel, loop_seconds }
+import /site/src/channels/channel { loop_seconds }
 import ./distortion { Distortion }
 import ./fault { Fault, Knob }
 import ./geometry { Point, Rect, Segment }
-import ./heap { Television, are_neighbors }
+import ./heap { are_neighbors }
+import ./placement { Placement }
 import ./shape { Shape, brightness, color_at, stretch }
 
 // The film is examined about four times a second, and a third of those moments may have a lone
@@ -28,19 +29,18 @@ const blink = 0.02
 
 // Whether this fault in this set would show. There has to be a witness at every
 // moment, and at least two at once for most of the film.
-pub fn has_evidence(sets: [Television], channel: Channel, suspect: Int, fault: Fault) -> Bool {
+pub fn has_evidence(placement: Placement) -> Bool {
   spec times = promised_moments()
   claim result
-    == ((every time in times { witnesses(sets, channel, suspect, fault, time).size >= 1 })
-      and times.count(time => witnesses(sets, channel, suspect, fault, time).size < 2) <= 32)
+    == ((every time in times { witnesses(placement, time).size >= 1 })
+      and times.count(time => witnesses(placement, time).size < 2) <= 32)
 
   prove identical(moments[..], times)
   var thin_moments = 0
   for i, seconds in moments {
-    invariant thin_moments
-      == moments[..i].count(time => witnesses(sets, channel, suspect, fault, time).size < 2)
+    invariant thin_moments == moments[..i].count(time => witnesses(placement, time).size < 2)
 
-    count = witnesses(sets, channel, suspect, fault, seconds).size
+    count = witnesses(placement, seconds).size
     if count < 2 { thin_moments += 1 }
     if count == 0 or thin_moments > most_thin_moments { return false }
   }
@@ -50,17 +50,12 @@ pub fn has_evidence(sets: [Television], channel: Channel, suspect: Int, fault: F
 
 // The first moment that has two witnesses. A lone one shows that two sets disagree, but not which
 // of them is wrong.
-pub fn first_clear_moment(
-  sets: [Television],
-  channel: Channel,
-  suspect: Int,
-  fault: Fault,
-) -> F64? {
-  claim if has_evidence(sets, channel, suspect, fault) { result is not none }
-  claim if result is some(time) { witnesses(sets, channel, suspect, fault, time).size >= 2 }
+pub fn first_clear_moment(placement: Placement) -> F64? {
+  claim if has_evidence(placement) { result is not none }
+  claim if result is some(time) { witnesses(placement, time).size >= 2 }
 
   prove identical(moments[..], promised_moments())
-  moments.first_where(time => witnesses(sets, channel, suspect, fault, time).size >= 2)
+  moments.first_where(time => witnesses(placement, time).size >= 2)
 }
 
 // The README's 97 moments, spread evenly over 24 seconds. This shares nothing with `moments`, so a
@@ -82,54 +77,45 @@ pub proof fn a_moment_is_never_far_behind(now: F64) {
 }
 
 // The neighbors that a telling outline joins to the suspect, at one moment of the film.
-pub fn witnesses(
-  sets: [Television],
-  channel: Channel,
-  suspect: Int,
-  fault: Fault,
-  seconds: F64,
-) -> Set<Int> {
-  claim are_all_neighbors(sets, suspect, result)
-  spec glimpse = Glimpse(channel, fault, seconds)
+pub fn witnesses(placement: Placement, seconds: F64) -> Set<Int> {
+  claim every set in result { placement.is_neighbor(set) }
   claim every set: Int {
-    result.has(set)
-      == (any link in glimpse.links(sets, suspect, fault) { link.tells(set, glimpse.now) })
+    result.has(set) == Glimpse(placement, seconds).has_witness(set)
   }
 
-  Glimpse(channel, fault, seconds).witnesses(sets, suspect, fault)
+  Glimpse(placement, seconds).witnesses()
 }
 
-// The suspect is never its own witness, and nor is a set that stands apart from it.
-spec fn are_all_neighbors(sets: [Television], suspect: Int, others: Set<Int>) -> Bool {
-  every other in others { is_neighbor(sets, suspect, other) }
+// A placement's picture, and the same one a blink later. If its suspect is late, that set shows
+// `late` instead.
+pub data Glimpse {
+  placement: Placement,
+  now: List<Shape>,
+  soon: List<Shape>,
+  late: List<Shape>? = none,
 }
 
-spec fn is_neighbor(sets: [Television], suspect: Int, other: Int) -> Bool {
-  0 <= suspect < sets.size
-    and 0 <= other < sets.size
-    and other != suspect
-    and are_neighbors(sets[suspect], sets[other])
-}
+pub fn Glimpse.new(placement: Placement, seconds: F64) -> Glimpse {
+  claim identical(result.placement, placement)
 
-// A picture, and the same one a blink later. If the faulty set is late, it shows `late` instead.
-pub data Glimpse { now: List<Shape>, soon: List<Shape>, late: List<Shape>? = none }
-
-pub fn Glimpse.new(channel: Channel, fault: Fault, seconds: F64) -> Glimpse {
-  lead = distortion.as_found(fault).lead
+  (channel, lead) = (placement.channel, distortion.as_found(placement.fault).lead)
   Glimpse {
+    placement,
     now: channel.picture(seconds),
     soon: channel.picture(seconds, later: blink),
     late: if lead != 0.0 { channel.picture(seconds + lead) } else { none },
   }
 }
 
-fn Glimpse.witnesses(self, sets: [Television], suspect: Int, fault: Fault) -> Set<Int> {
-  claim are_all_neighbors(sets, suspect, result)
-  claim every set: Int {
-    result.has(set) == (any link in @links(sets, suspect, fault) { link.tells(set, @now) })
-  }
+pub spec fn Glimpse.has_witness(self, set: Int) -> Bool {
+  any link in @links() { link.tells(set, @now) }
+}
 
-  links = @links(sets, suspect, fault)
+fn Glimpse.witnesses(self) -> Set<Int> {
+  claim every set in result { @placement.is_neighbor(set) }
+  claim every set: Int { result.has(set) == @has_witness(set) }
+
+  links = @links()
   var found = Set<Int>()
   for i, link in links {
     invariant every set: Int {
@@ -163,14 +149,15 @@ pub spec fn Link.tells(self, set: Int, picture: [Shape]) -> Bool {
   @there.screen == set and @is_seen_moving(picture)
 }
 
-// The links that this fault would break, whether or not they can be seen.
-pub fn Glimpse.links(self, sets: [Television], suspect: Int, fault: Fault) -> List<Link> {
+// The links that the fault would break, whether or not they can be seen.
+pub fn Glimpse.links(self) -> List<Link> {
   claim every link in result {
-    link.here.screen == suspect and is_neighbor(sets, suspect, link.there.screen)
+    link.here.screen == @placement.suspect and @placement.is_neighbor(link.there.screen)
   }
 
   claim every link in result { link.is_uncut(@now) }
 
+  Placement { sets, suspect, fault, .. } = @placement
   screens = sets.map(set => set.screen().inset(screen_edge))
   nearby = screens[suspect].inset(-longest_hidden)
   var found = List<Link>()
@@ -182,7 +169,7 @@ pub fn Glimpse.links(self, sets: [Television], suspect: Int, fault: Fault) -> Li
         and are_neighbors(sets[suspect], sets[there.screen])
         and here.break_by(fault.knob, screens[suspect].center()) >= least_break
         and link.is_uncut(@now)
-        and @is_broken(link, sets[suspect].screen(), fault)
+        and @is_broken(link)
       if is_link { found.push(link) }
     }
   }
@@ -193,7 +180,8 @@ pub fn Glimpse.links(self, sets: [Television], suspect: Int, fault: Fault) -> Li
 // Whether the faulty set leaves a gap in this link, from its screen's edge to where the link is
 // sighted. The eye would join it to any outline of its own color, so the gap has to be clear of
 // all.
-fn Glimpse.is_broken(self, link: Link, screen: Rect, fault: Fault) -> Bool {
+fn Glimpse.is_broken(self, link: Link) -> Bool {
+  (screen, fault) = (@placement.sets[@placement.suspect].screen(), @placement.fault)
   (shape, found) = (@now[link.shape], distortion.as_found(fault))
   (start, end) = link.span()
   points = stretch(shape.outline, start, end)

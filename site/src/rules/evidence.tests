@@ -1,5 +1,7 @@
 import random
+import /site/src/channels/channel { Channel }
 import ./geometry { window_height, window_width }
+import ./heap { Television }
 
 fn set_at(left: F64) -> Television {
   Television { cabinet: Rect { left, top: 0, width: 200, height: 200 }, model: :monitor }
@@ -16,9 +18,22 @@ fn slab(color: Int, left: F64, right: F64, top: F64) -> Shape {
   }
 }
 
+// Pictures that are drawn by hand, to stand in for a film's.
+data Scene { now: List<Shape>, soon: List<Shape>, late: List<Shape>? = none }
+
+// The pictures are given, so the channel isn't looked at.
+fn Scene.glimpse(self, sets: [Television], suspect: Int, fault: Fault) -> Glimpse {
+  placement = Placement { sets, channel: :sea, suspect, fault }
+  Glimpse { placement, now: @now, soon: @soon, late: @late }
+}
+
+fn Scene.witnesses(self, sets: [Television], suspect: Int, fault: Fault) -> Set<Int> {
+  @glimpse(sets, suspect, fault).witnesses()
+}
+
 // A white horizon that rises by 50 pixels a second, from the left edge to `right`.
-fn rising_horizon(right: F64 = 650.0, in_front: List<Shape> = []) -> Glimpse {
-  Glimpse {
+fn rising_horizon(right: F64 = 650.0, in_front: List<Shape> = []) -> Scene {
+  Scene {
     now: [slab(0xffffff, -50, right, 100)] + in_front,
     soon: [slab(0xffffff, -50, right, 99)] + in_front,
   }
@@ -31,7 +46,7 @@ test "a moving outline joins a set to each neighbor that it reaches" {
 }
 
 test "a link says where an outline leaves the suspect's screen, and where it meets a neighbor's" {
-  links = rising_horizon().links(row, 1, slight(:vertical))
+  links = rising_horizon().glimpse(row, 1, slight(:vertical)).links()
   expect links.map(link => (link.witness(), link.here.screen, link.shape)) == [(0, 1, 0), (2, 1, 0)]
 
   // The horizon is the outline's first edge, and an outline is looked at every 6 px.
@@ -48,12 +63,12 @@ test "a link says where an outline leaves the suspect's screen, and where it mee
 
 test "an outline that stands still, or slides along itself, is no evidence" {
   slide = each(0.0, 5.0)
-  glimpse = Glimpse {
+  scene = Scene {
     now: [slab(0xffffff, -50, 650, 100)],
     soon: [slab(0xffffff, -50.0 + slide, 650.0 + slide, 100)],
   }
 
-  expect glimpse.witnesses(row, 1, slight(:vertical)).is_empty()
+  expect scene.witnesses(row, 1, slight(:vertical)).is_empty()
 }
 
 test "an outline that's covered on either screen is no evidence" {
@@ -71,8 +86,8 @@ test "a covered outline is no evidence, even where its cover has an edge in the 
 }
 
 test "an outline that's too faint is no evidence" {
-  glimpse = Glimpse { now: [slab(0x0a0a0a, -50, 650, 100)], soon: [slab(0x0a0a0a, -50, 650, 99)] }
-  expect glimpse.witnesses(row, 1, slight(:vertical)).is_empty()
+  scene = Scene { now: [slab(0x0a0a0a, -50, 650, 100)], soon: [slab(0x0a0a0a, -50, 650, 99)] }
+  expect scene.witnesses(row, 1, slight(:vertical)).is_empty()
 }
 
 // A still slab across the whole row, whose edge is within half a pixel of the horizon.
@@ -92,18 +107,18 @@ test "no still edges, in front or behind, make evidence of an outline that can't
   cover: List<Shape> = if is_covered { [slab(0x000080, 400, 650, -50)] } else { [] }
   (back, front) = (behind.map(it => it.shape()), cover + in_front.map(it => it.shape()))
   opacity = if is_covered { 100 } else { 5 }
-  glimpse = Glimpse {
+  scene = Scene {
     now: back + [Shape { ..slab(0xffffff, -50, 650, 100), opacity }] + front,
     soon: back + [Shape { ..slab(0xffffff, -50, 650, 99), opacity }] + front,
   }
 
-  expect not glimpse.witnesses(row, 1, slight(:vertical)).has(2)
-  expect glimpse.witnesses(row, 2, slight(:vertical)).is_empty()
+  expect not scene.witnesses(row, 1, slight(:vertical)).has(2)
+  expect scene.witnesses(row, 2, slight(:vertical)).is_empty()
 }
 
 test "a horizon shows up a tilt or a delay, but not a sideways shift" {
   expect rising_horizon().witnesses(row, 1, slight(:tilt)).size == 2
-  late = Glimpse { ..rising_horizon(), late: [slab(0xffffff, -50, 650, 105)] }
+  late = Scene { ..rising_horizon(), late: [slab(0xffffff, -50, 650, 105)] }
   expect late.witnesses(row, 1, slight(:timing)).size == 2
   expect rising_horizon().witnesses(row, 1, slight(:horizontal)).is_empty()
 }
@@ -114,8 +129,8 @@ test "a set that stands apart is no witness" {
 }
 
 // A horizon across the whole row, which rises by `speed` pixels a second.
-fn horizon(top: F64 = 100.0, speed: F64 = 50.0, color: Int = 0xffffff) -> Glimpse {
-  Glimpse { now: [slab(color, -50, 650, top)], soon: [slab(color, -50, 650, top - speed * blink)] }
+fn horizon(top: F64 = 100.0, speed: F64 = 50.0, color: Int = 0xffffff) -> Scene {
+  Scene { now: [slab(color, -50, 650, top)], soon: [slab(color, -50, 650, top - speed * blink)] }
 }
 
 test "an outline has to move 4 px a second, either way, with 18 levels between its sides" {
@@ -135,10 +150,10 @@ test "an outline that's behind the frames, or in the shadow at a screen's edge, 
 
 // An outline that runs from the middle screen to the right one, and dips out of sight by `dip`
 // pixels on the way. It's hidden for 58 px more than twice that.
-fn detour(dip: F64) -> Glimpse {
+fn detour(dip: F64) -> Scene {
   corners = [(300.0, 0.0), (390.0, 0.0), (390.0, dip), (410.0, dip), (410.0, 0.0), (500.0, 0.0)]
   outline = corners.map(((x, y)) => Point(x, 100.0 + y)) + [Point(500, 900), Point(300, 900)]
-  Glimpse {
+  Scene {
     now: [Shape { color: 0xffffff, outline }],
     soon: [Shape { color: 0xffffff, outline: outline.map(point => point - Point(0, 1)) }],
   }
@@ -153,13 +168,13 @@ test "an outline has to be moving on both screens" {
   // This horizon swings about the point where it meets the right screen.
   outline = [Point(-50, 100), Point(432, 100), Point(650, 100), Point(650, 300), Point(-50, 300)]
   soon = [Point(-50, 99.5)] + outline[1..]
-  glimpse = Glimpse {
+  scene = Scene {
     now: [Shape { color: 0xffffff, outline }],
     soon: [Shape { color: 0xffffff, outline: soon }],
   }
 
-  expect glimpse.witnesses(row, 0, slight(:vertical)) == Set.of([1])
-  expect glimpse.witnesses(row, 1, slight(:vertical)) == Set.of([0])
+  expect scene.witnesses(row, 0, slight(:vertical)) == Set.of([1])
+  expect scene.witnesses(row, 1, slight(:vertical)) == Set.of([0])
 }
 
 // A zoom moves a horizon by 0.6% of its distance from the screen's center, which is 90.5 px down.
@@ -188,19 +203,19 @@ test "an upright edge joins a set to those above and below, and shows only a sid
   })
 
   outline = [Point(100, -50), Point(100, 650), Point(300, 650), Point(300, -50)]
-  glimpse = Glimpse {
+  scene = Scene {
     now: [Shape { color: 0xffffff, outline }],
     soon: [Shape { color: 0xffffff, outline: outline.map(point => point + Point(1, 0)) }],
   }
 
-  expect glimpse.witnesses(column, 1, slight(:horizontal)) == Set.of([0, 2])
-  expect glimpse.witnesses(column, 1, slight(:vertical)).is_empty()
+  expect scene.witnesses(column, 1, slight(:horizontal)) == Set.of([0, 2])
+  expect scene.witnesses(column, 1, slight(:vertical)).is_empty()
 }
 
 // The middle set's witnesses, if it's late by this many grains and so shows this picture.
 fn witnesses_of_late(grains: Int, late: List<Shape>) -> Set<Int> {
   fault = Fault { knob: :timing, clicks: -2, step: grains / 2 }
-  Glimpse { ..horizon(), late }.witnesses(row, 1, fault)
+  Scene { ..horizon(), late }.witnesses(row, 1, fault)
 }
 
 test "however fast an outline moves, it has to be out by 1 px at the largest size, and less below" {
@@ -225,13 +240,13 @@ test "an outline isn't broken if another of its color takes its place" {
 }
 
 test "a shift doesn't break a stripe's edge if it brings the next stripe's there" {
-  glimpse = Glimpse {
+  scene = Scene {
     now: horizon().now + [slab(0xffffff, -50, 650, 130)],
     soon: horizon().soon + [slab(0xffffff, -50, 650, 129)],
   }
 
   for (clicks, count) in [(3, 0), (2, 2), (-3, 2)] {
-    expect glimpse.witnesses(row, 1, Fault { knob: :vertical, clicks, step: 10 }).size == count
+    expect scene.witnesses(row, 1, Fault { knob: :vertical, clicks, step: 10 }).size == count
   }
 }
 
@@ -241,15 +256,16 @@ test "a film's witnesses come from its picture at that moment, and the one a bli
   var rng = random.new(1)
   sets = heap.stack(edit rng)
   for seconds in [0.0, 7.3, 18.1] {
-    glimpse = Glimpse {
+    scene = Scene {
       now: channel.picture(seconds),
       soon: channel.picture(seconds + blink),
       late: channel.picture(seconds - 0.1),
     }
 
-    for set in 0..sets.size {
-      expect witnesses(sets, channel, set, slight(:timing), seconds)
-        == glimpse.witnesses(sets, set, slight(:timing))
+    for suspect in 0..sets.size {
+      fault = slight(:timing)
+      expect witnesses(Placement { sets, channel, suspect, fault }, seconds)
+        == scene.witnesses(sets, suspect, fault)
     }
   }
 }
@@ -258,17 +274,17 @@ test "a film's witnesses come from its picture at that moment, and the one a bli
 test "a film's starting again gives no set a second witness" {
   var rng = random.new(7)
   sets = heap.stack(edit rng)
-  (set, seconds) = (each(0, 1), each(0.0, loop_seconds - 0.000001))
-  expect witnesses(sets, :fair, set, slight(:horizontal), seconds).size == 1
+  placement = Placement { sets, channel: :fair, suspect: each(0, 1), fault: slight(:horizontal) }
+  expect witnesses(placement, each(0.0, loop_seconds - 0.000001)).size == 1
 }
 
 // These glimpses follow on from each other, so a jump anywhere in the film would fall within one.
 test "nothing in the window jumps within a glimpse, so every speed is a real one" {
   set_time_limit(120s)
-  channel = each(Channel.all)
+  placement = Placement { sets: row, channel: each(Channel.all), suspect: 1, fault: slight(:zoom) }
   window = Rect { left: 0, top: 0, width: window_width, height: window_height }
   for step in 0..1200 {
-    glimpse = Glimpse(channel, slight(:zoom), (F64(step) + 0.5) * blink)
+    glimpse = Glimpse(placement, (F64(step) + 0.5) * blink)
     for i, shape in glimpse.now {
       for corner, at in shape.outline {
         if window.contains(at) {

@@ -54,7 +54,7 @@ pub fn Playhead.stepped(self, puzzle: Puzzle, way: Way) -> Playhead {
 }
 
 spec fn Playhead.has_two_witnesses(self, puzzle: Puzzle) -> Bool {
-  witnesses(puzzle.sets, puzzle.channel, puzzle.culprit, puzzle.fault, @seconds()).size >= 2
+  witnesses(puzzle.placement(), @seconds()).size >= 2
 }
 
 // How many quarters of a second it takes to get there, going that way round the loop.

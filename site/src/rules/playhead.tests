@@ -40,7 +40,7 @@ test "from any pause, a lap of steps shows each quarter that has two witnesses, 
   start = puzzle.still_from(each(0.1, 1000.0 / 7.0))
   clear = List
     .filled_by(96, i => start + 0.25 * F64(i))
-    .filter(time => witnesses(puzzle.sets, channel, puzzle.culprit, puzzle.fault, time).size >= 2)
+    .filter(time => witnesses(puzzle.placement(), time).size >= 2)
   expect clear.size > 48
 
   var at = Playhead(start)

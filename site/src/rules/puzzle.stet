@@ -5,6 +5,7 @@ import ./evidence { first_clear_moment, has_evidence, moments, witnesses }
 import ./fault { Fault, Grains, Kind, random_fault, sizes }
 import ./heap { Television }
 import ./logbook { Logbook }
+import ./placement { Placement }
 
 // Only this file can make a Puzzle, so no fault is ever placed where there's nothing to see.
 pub type Puzzle {
@@ -16,20 +17,26 @@ pub type Puzzle {
   pub readonly opening: F64,
 }
   claim 0 <= @culprit < @sets.size
-  claim has_evidence(@sets, @channel, @culprit, @fault)
-  claim witnesses(@sets, @channel, @culprit, @fault, @opening).size >= 2
+  claim has_evidence(@placement())
+  claim witnesses(@placement(), @opening).size >= 2
+
+// The claims about evidence all go through this, so it has one of its own.
+pub fn Puzzle.placement(self) -> Placement {
+  claim identical(result.sets, @sets[..]) and result.channel == @channel
+  claim result.suspect == @culprit and result.fault == @fault
+
+  Placement { sets: @sets, channel: @channel, suspect: @culprit, fault: @fault }
+}
 
 pub fn Puzzle.has_set(self, set: Int) -> Bool { 0 <= set < @sets.size }
 
 // Whether two neighbors show the fault in this one picture.
-pub fn Puzzle.is_clear_at(self, seconds: F64) -> Bool {
-  witnesses(@sets, @channel, @culprit, @fault, seconds).size >= 2
-}
+pub fn Puzzle.is_clear_at(self, seconds: F64) -> Bool { witnesses(@placement(), seconds).size >= 2 }
 
 // Where the film rests if it's paused at this time. A picture that isn't clear gives way to the
 // next moment that is, which may be the opening of the next lap.
 pub fn Puzzle.still_from(self, seconds: F64) -> F64 {
-  claim witnesses(@sets, @channel, @culprit, @fault, result).size >= 2
+  claim witnesses(@placement(), result).size >= 2
   claim if @is_clear_at(seconds) { identical(result, seconds) }
 
   if @is_clear_at(seconds) { return seconds }
@@ -49,9 +56,9 @@ pub fn deal(seed: Int, channel: Channel, kind: Kind, size: Grains) -> Puzzle {
     var suspects = List.filled_by(sets.size, i => i)
     rng.shuffle(edit suspects)
     for culprit in suspects {
-      if has_evidence(sets, channel, culprit, fault) {
-        opening = first_clear_moment(sets, channel, culprit, fault)
-          else panic("most moments have two witnesses")
+      placement = Placement { sets, channel, suspect: culprit, fault }
+      if has_evidence(placement) {
+        opening = first_clear_moment(placement) else panic("most moments have two witnesses")
         return Puzzle { sets, channel, culprit, fault, opening }
       }
     }
@@ -74,8 +81,7 @@ pub fn next_puzzle(book: Logbook, seed: Int) -> Puzzle {
 pub proof fn no_lapse_lasts_a_quarter_second(puzzle: Puzzle, now: F64) {
   require 0.0 <= now <= 24.0
   claim any time: F64 {
-    now - 0.25 < time <= now
-      and witnesses(puzzle.sets, puzzle.channel, puzzle.culprit, puzzle.fault, time).size >= 1
+    now - 0.25 < time <= now and witnesses(puzzle.placement(), time).size >= 1
   }
 
   evidence.a_moment_is_never_far_behind(now)

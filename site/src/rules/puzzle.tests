@@ -5,7 +5,7 @@ import ./logbook { Job }
 fn watch(puzzle: Puzzle) -> List<Int> {
   List.filled_by(480, step => {
     seconds = F64(step) / 20.0
-    witnesses(puzzle.sets, puzzle.channel, puzzle.culprit, puzzle.fault, seconds).size
+    witnesses(puzzle.placement(), seconds).size
   })
 }
 
@@ -54,21 +54,27 @@ test "a pause skips only the moments that aren't clear, on any lap of the film" 
 
 test "a film that has a lone witness at 0 s opens later, on a picture that has two" {
   puzzle = deal(3, :sea, :timing, 12)
-  expect witnesses(puzzle.sets, :sea, puzzle.culprit, puzzle.fault, 0.0).size == 1
-  expect witnesses(puzzle.sets, :sea, puzzle.culprit, puzzle.fault, puzzle.opening).size >= 2
+  expect witnesses(puzzle.placement(), 0.0).size == 1
+  expect witnesses(puzzle.placement(), puzzle.opening).size >= 2
+}
+
+// How many sets could have this fault, in the heap that this seed stacks.
+fn hiding_places(seed: Int, channel: Channel, fault: Fault) -> Int {
+  var rng = random.new(seed)
+  sets = heap.stack(edit rng)
+  List
+    .filled_by(sets.size, suspect => Placement { sets, channel, suspect, fault })
+    .count(placement => has_evidence(placement))
 }
 
 test "on every channel, many of the sets could be the faulty one" {
   set_time_limit(120s)
   (channel, seed) = (each(Channel.all), each(3, 4, 5))
   fault = Fault { knob: :timing, clicks: -3, step: 4 }
-  var rng = random.new(seed)
-  sets = heap.stack(edit rng)
 
   // Just two of these twelve heaps fall short of six.
   least = if (channel, seed) is (:balloons, 3) | (:fair, 5) { 5 } else { 6 }
-  expect List.filled_by(sets.size, i => i).count(set => has_evidence(sets, channel, set, fault))
-    >= least
+  expect hiding_places(seed, channel, fault) >= least
 }
 
 test "a day's puzzles follow the logbook, for a player who notices all but the tilts" {
@@ -93,11 +99,7 @@ test "every knob's fault has somewhere to hide, on every channel and in each of 
   set_time_limit(120s)
   (channel, knob) = (each(Channel.all), each(Knob.all))
   fault = Fault { knob, clicks: -2, step: each(1, 20) }
-  for seed in 0..3 {
-    var rng = random.new(seed)
-    sets = heap.stack(edit rng)
-    expect List.filled_by(sets.size, i => i).any(set => has_evidence(sets, channel, set, fault))
-  }
+  for seed in 0..3 { expect hiding_places(seed, channel, fault) >= 1 }
 }
 
 test "a puzzle is dealt from any logbook and any seed" (book: Logbook, seed: Int) {
