@@ -1,8 +1,12 @@
 // The chalk lines that draw the evidence. They're worked out from the film alone, so no knob can
 // move them.
-import ./evidence { Glimpse, Link, is_seen, witnesses }
+import ./broken { break_per_grain }
+import ./evidence { witnesses }
 import ./geometry { Point, Rect }
+import ./glimpse { Glimpse }
+import ./link { Link }
 import ./puzzle { Puzzle }
+import ./seen { is_seen, is_seen_moving }
 import ./shape { Shape, corner, point_at, stretch, uncut_stretches_join }
 
 // At each end, a line goes on across the screen for as long as its outline can be seen there, up
@@ -43,7 +47,7 @@ spec fn are_in_order(found: [ChalkLine]) -> Bool {
 // The line is a stretch of an outline that makes its set a witness, and takes no cut.
 spec fn ChalkLine.is_true(self, glimpse: Glimpse) -> Bool {
   any link in glimpse.links() {
-    link.tells(@witness, glimpse.now) and @follows(link, glimpse.now)
+    glimpse.tells(link, @witness) and @follows(link, glimpse.now)
   }
 }
 
@@ -67,7 +71,7 @@ fn lines_in(glimpse: Glimpse) -> List<ChalkLine> {
     invariant every line in found { line.witness < set and line.is_true(glimpse) }
 
     invariant every link in links {
-      if link.witness() < set and link.is_seen_moving(glimpse.now) {
+      if link.witness() < set and is_seen_moving(link, glimpse.now) {
         any line in found { line.witness == link.witness() }
       }
     }
@@ -80,16 +84,14 @@ fn lines_in(glimpse: Glimpse) -> List<ChalkLine> {
 
 fn best_line(set: Int, links: [Link], glimpse: Glimpse) -> ChalkLine? {
   proved require every link in links { link.is_uncut(glimpse.now) }
-  claim (result is not none) == (any link in links { link.tells(set, glimpse.now) })
+  claim (result is not none) == (any link in links { glimpse.tells(link, set) })
   claim if result is some(line) {
     line.witness == set
-      and (any link in links {
-        link.tells(set, glimpse.now) and line.follows(link, glimpse.now)
-      })
+      and (any link in links { glimpse.tells(link, set) and line.follows(link, glimpse.now) })
   }
 
   links
-    .filter(link => link.witness() == set and link.is_seen_moving(glimpse.now))
+    .filter(link => link.witness() == set and is_seen_moving(link, glimpse.now))
     .map(link => follow(link, glimpse))
     .min_by(it => it.flaws)
     .map(it => it.line)
@@ -103,7 +105,7 @@ fn follow(link: Link, glimpse: Glimpse) -> Trace {
   proved require link.is_uncut(glimpse.now)
   claim result.line.witness == link.there.screen and result.line.follows(link, glimpse.now)
 
-  (picture, sets, fault) = (glimpse.now, glimpse.placement.sets, glimpse.placement.fault)
+  (picture, sets) = (glimpse.now, glimpse.placement.sets)
   (here, there, shape) = (link.here, link.there, picture[link.shape])
   (first, last) = if here.place < there.place { (here, there) } else { (there, here) }
   (from, back) = reach(picture, link.shape, first.place, -1.0, sets[first.screen].screen())
@@ -111,7 +113,7 @@ fn follow(link: Link, glimpse: Glimpse) -> Trace {
   proof uncut_stretches_join(shape, from, first.place, last.place)
   proof uncut_stretches_join(shape, from, last.place, to)
   points = stretch(shape.outline, from, to)
-  is_faint = here.break_by(fault.knob, sets[here.screen].screen().center()) < fair_break
+  is_faint = break_per_grain(link, glimpse.placement) < fair_break
   Trace {
     flaws: (min(back, on) < fair_strides, is_faint),
     line: ChalkLine { witness: link.witness(), from, to, points },

@@ -1,7 +1,10 @@
 import random
 import /site/src/channels/channel { Channel }
-import ./geometry { window_height, window_width }
+import ./fault { Fault, Knob }
+import ./geometry { Point, Rect, window_height, window_width }
 import ./heap { Television }
+import ./link { blink }
+import ./shape { Shape }
 
 fn set_at(left: F64) -> Television {
   Television { cabinet: Rect { left, top: 0, width: 200, height: 200 }, model: :monitor }

@@ -1,10 +1,14 @@
 // A fault in one set of a heap, under one film. A deal tries placements until one has evidence.
 import /site/src/channels/channel { Channel }
 import ./fault { Fault }
+import ./geometry { Rect }
 import ./heap { Television, are_neighbors }
 
 // The suspect is the set that has the fault.
 pub data Placement { sets: [Television], channel: Channel, suspect: Int, fault: Fault }
+
+// The suspect's screen.
+pub fn Placement.screen(self) -> Rect { @sets[@suspect].screen() }
 
 // The suspect is never its own neighbor, and nor is a set that stands apart from it.
 pub spec fn Placement.is_neighbor(self, other: Int) -> Bool {
