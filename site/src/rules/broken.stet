@@ -39,8 +39,8 @@ pub fn break_per_grain(link: Link, placement: Placement) -> F64 {
 fn has_gap(link: Link, glimpse: Glimpse) -> Bool {
   (screen, fault) = (glimpse.placement.screen(), glimpse.placement.fault)
   (shape, found) = (glimpse.now[link.shape], distortion.as_found(fault))
-  (start, end) = link.span()
-  points = stretch(shape.outline, start, end)
+  (first, last) = link.ends()
+  points = stretch(shape.outline, first.place, last.place)
 
   // Taking the link back into the film is far quicker than distorting the whole picture.
   gap = least_gap(fault) / found.scale

@@ -106,8 +106,8 @@ fn follow(link: Link, glimpse: Glimpse) -> Trace {
   claim result.line.witness == link.there.screen and result.line.follows(link, glimpse.now)
 
   (picture, sets) = (glimpse.now, glimpse.placement.sets)
-  (here, there, shape) = (link.here, link.there, picture[link.shape])
-  (first, last) = if here.place < there.place { (here, there) } else { (there, here) }
+  shape = picture[link.shape]
+  (first, last) = link.ends()
   (from, back) = reach(picture, link.shape, first.place, -1.0, sets[first.screen].screen())
   (to, on) = reach(picture, link.shape, last.place, 1.0, sets[last.screen].screen())
   proof uncut_stretches_join(shape, from, first.place, last.place)
@@ -139,7 +139,7 @@ fn reach(picture: [Shape], shape: Int, start: F64, way: F64, screen: Rect) -> (F
     (from, to) = if way > 0.0 { (start, next) } else { (next, start) }
     if not picture[shape].is_uncut(from, to) { return (place, strides) }
     at = point_at(outline, next)
-    normal = normal_to(corner(outline, next), corner(outline, next.floor() + 1.0))
+    normal = (corner(outline, next.floor() + 1.0) - corner(outline, next)).normal()
     if not screen.contains(at) or not is_seen(band, shape, at, normal) { return (place, strides) }
 
     place = next
@@ -157,8 +157,4 @@ fn step(outline: [Point], start: F64, way: F64) -> F64 {
     if length > left { return place + (next - place) * left / length }
     (place, left) = (next, left - length)
   }
-}
-
-fn normal_to(from: Point, to: Point) -> Point {
-  Point(from.y - to.y, to.x - from.x) / (to - from).length()
 }

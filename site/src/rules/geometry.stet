@@ -17,6 +17,9 @@ pub fn Point.length(self) -> F64 { @along(self).sqrt() }
 // How far this goes in a direction, which is given as a point whose length is 1.
 pub fn Point.along(self, direction: Point) -> F64 { @x * direction.x + @y * direction.y }
 
+// The direction that's a quarter turn clockwise from this one. Its length is 1.
+pub fn Point.normal(self) -> Point { Point(-@y, @x) / @length() }
+
 pub fn Point.turned(self, angle: F64) -> Point {
   (cos, sin) = (angle.cos(), angle.sin())
   Point(@x * cos - @y * sin, @x * sin + @y * cos)

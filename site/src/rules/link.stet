@@ -22,14 +22,14 @@ pub data Link { shape: Int, here: Sighting, there: Sighting }
 
 pub fn Link.witness(self) -> Int { @there.screen }
 
-// The places on its outline where it starts and ends.
-pub fn Link.span(self) -> (F64, F64) {
-  if @here.place < @there.place { (@here.place, @there.place) } else { (@there.place, @here.place) }
+// Its two sightings, in the order that the outline comes to them.
+pub fn Link.ends(self) -> (Sighting, Sighting) {
+  if @here.place < @there.place { (@here, @there) } else { (@there, @here) }
 }
 
 pub fn Link.is_uncut(self, picture: [Shape]) -> Bool {
-  (start, end) = @span()
-  0 <= @shape < picture.size and picture[@shape].is_uncut(start, end)
+  (first, last) = @ends()
+  0 <= @shape < picture.size and picture[@shape].is_uncut(first.place, last.place)
 }
 
 // Walks along an outline. Each time that it passes from one screen to another, this gives the last
@@ -59,7 +59,7 @@ pub fn crossings(
       hidden += length / paces
       if not nearby.contains(at) { continue }
       screen = screens.find_where(screen => screen.contains(at)) else continue
-      normal = Point(-edge.y, edge.x) / length
+      normal = edge.normal()
       moved = soon[corner] + (soon[next] - soon[corner]) * part - at
       speed = moved.along(normal) / blink
       sighting = Sighting { screen, place: F64(corner) + part, at, normal, speed }
