@@ -51,7 +51,7 @@ view Tuning(finding: Finding) {
 
   <h2 tabindex="-1" autofocus>{headline(finding)}</h2>
   <p role="status">
-    if game.has_hint {
+    if game.round.has_hint {
       "The manual says to turn {@needed.label}, and to leave the others at 0."
     } else {
       "One knob is out by a few clicks. Turn it until the lines run true through the frames."
@@ -62,7 +62,7 @@ view Tuning(finding: Finding) {
       <RotaryKnob
         label={knob.label}
         dial={game.round.dial(knob)}
-        is_lit={game.has_hint and knob == @needed}
+        is_lit={game.round.has_hint and knob == @needed}
         on.turn={game.turn(knob, value)}
       />
     }

@@ -5,7 +5,8 @@ import ./rules/fault { Knob }
 import ./rules/logbook { Job, Logbook, jobs_per_day }
 import ./rules/playhead { Playhead, Way }
 import ./rules/practice { Choices }
-import ./rules/progress { Move, Progress }
+import ./rules/progress { Progress }
+import ./rules/round { Move }
 import ./rules/saved { Saved }
 import ./rules/tab { Tab }
 import ./sound
@@ -22,7 +23,6 @@ live slot = storage.slot("logbook", Saved {}, from_text: saved.read, on.outside_
 var this_tab = Tab(Progress.open(@slot.value, seed(), asked_seed() is not none))
 
 pub live round = @this_tab.round()
-pub live has_hint = @this_tab.has_hint()
 pub live has_chalk = @this_tab.has_chalk
 pub live has_frames = @this_tab.has_frames
 pub live is_practicing = @this_tab.practice is not none

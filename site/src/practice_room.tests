@@ -4,7 +4,7 @@ import ./helpers {
   repair, set_label, stored_text, switches, usual_seed,
 }
 import ./rules/logbook { Job, Logbook }
-import ./rules/practice { Practice }
+import ./rules/practice { practice_puzzle }
 import ./rules/puzzle { Puzzle }
 
 with test_tabs
@@ -14,7 +14,7 @@ const eleven = Logbook {
 }
 
 fn dealt(number: Int, choices: Choices = Choices {}) -> Puzzle {
-  Practice(choices, usual_seed, number).round.puzzle
+  practice_puzzle(choices, usual_seed, number)
 }
 
 fn chosen(tab: BrowserTab) -> List<Text> { tab.texts(css("option:checked")) }

@@ -10,7 +10,7 @@ import ./rules/evidence { witnesses }
 import ./rules/fault { Kind, Knob }
 import ./rules/geometry { Point, polar }
 import ./rules/logbook { Job, Logbook }
-import ./rules/practice { Choices, Practice }
+import ./rules/practice { Choices, practice_puzzle }
 import ./rules/puzzle { Puzzle, next_puzzle }
 import ./rules/shape { Color, Shape, color_at, red_green_blue }
 
@@ -515,7 +515,7 @@ test "on every channel, a practice puzzle's fault is painted, and no knob moves 
   set_time_limit(180s)
   channel = each(Channel.all)
   kind = Kind.all[Int(channel)]
-  puzzle = Practice(Choices { kind, channel }, 9, if channel == :sea { 0 } else { 2 }).round.puzzle
+  puzzle = practice_puzzle(Choices { kind, channel }, 9, if channel == :sea { 0 } else { 2 })
   count = witnesses_at(puzzle, puzzle.opening)
   tab = open_shop()
   sharpen(tab)
@@ -539,7 +539,7 @@ test "on every channel, a practice puzzle's fault is painted, and no knob moves 
 test "each room's film starts at its opening picture, with no chalk, and a melted job stays melted" {
   set_time_limit(180s)
   (tab, job) = (open_shop(is_still: false, seed: 408), next_puzzle(Logbook {}, 408))
-  puzzle = Practice(Choices {}, 408, 0).round.puzzle
+  puzzle = practice_puzzle(Choices {}, 408, 0)
   for step in ["Show me which", "Melt the frames", "Chalk the lines"] { tab.click(step) }
   wait(1s)
   for step in ["Pause", "Practice"] { tab.click(step) }
@@ -561,7 +561,7 @@ test "each room's film starts at its opening picture, with no chalk, and a melte
 test "the chalk from practice doesn't follow the player back to a job that isn't melted" {
   set_time_limit(120s)
   (tab, job) = (open_shop(), first_puzzle())
-  puzzle = Practice(Choices {}, 9, 0).round.puzzle
+  puzzle = practice_puzzle(Choices {}, 9, 0)
   sharpen(tab)
   for step in ["Set 13", "Practice", "Chalk the lines"] { tab.click(step) }
   expect lines_drawn(tab, puzzle, puzzle.opening) >= 2

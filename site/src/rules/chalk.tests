@@ -4,7 +4,7 @@ import ./heap { Television }
 import ./placement { Placement }
 import ./logbook { Logbook }
 import ./playhead { Playhead }
-import ./practice { Choices, Practice }
+import ./practice { Choices, practice_puzzle }
 import ./puzzle { deal, next_puzzle }
 import ./shape { brightness, color_at }
 
@@ -221,7 +221,7 @@ fn real_break(puzzle: Puzzle, seconds: F64, line: ChalkLine) -> F64 {
 // The sun swells and shrinks, so a second ago its rim can have been just where it is now.
 test "the sun's rim isn't chalked where it runs true into a set that's a second late" {
   set_time_limit(120s)
-  puzzle = Practice(Choices { kind: :timing }, 56, 1).round.puzzle
+  puzzle = practice_puzzle(Choices { kind: :timing }, 56, 1)
   for seconds in lap(puzzle) {
     drawn = lines(puzzle, seconds)
     expect drawn.size >= 2
@@ -267,8 +267,8 @@ fn crosses_a_ring(picture: [Shape], line: ChalkLine) -> Bool {
 test "no line crosses from one edge of a ring to the other" {
   set_time_limit(120s)
   puzzle = match each(0..4) {
-    0 => Practice(Choices { kind: :timing, channel: :balloons }, 25, 2).round.puzzle
-    1 => Practice(Choices { channel: :orbit }, 39, 1).round.puzzle
+    0 => practice_puzzle(Choices { kind: :timing, channel: :balloons }, 25, 2)
+    1 => practice_puzzle(Choices { channel: :orbit }, 39, 1)
     2 => deal(647, :fair, :scale, 30)
     else => deal(81, :orbit, :position, 2)
   }

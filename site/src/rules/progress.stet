@@ -1,32 +1,19 @@
 // How far the player has got: the logbook, and the one job in hand.
-import ./fault { Knob }
 import ./logbook { Logbook, jobs_per_day }
 import ./puzzle { next_puzzle }
-import ./round { Round }
+import ./round { Move, Round }
 import ./saved { Docket, Saved }
-
-pub type Move =
-  | pick(set: Int)
-  | give_up
-  | turn(knob: Knob, clicks: Int)
-  | center_knobs
-  | ask_for_hint
-  | melt
-  | close_shop
-  | next_job
 
 pub type Progress {
   // The jobs before the one in hand. Its puzzle was dealt from these and the seed.
   pub readonly earlier: Logbook,
   pub readonly seed: Int,
   pub readonly round: Round,
-  pub readonly has_hint: Bool = false,
   // Whether the day's certificate is open.
   pub readonly is_closed: Bool = false,
 }
   claim identical(@round.puzzle, next_puzzle(@earlier, @seed))
   claim every set in @round.cleared { @round.puzzle.has_set(set) }
-  claim if @has_hint { @round.phase != :searching }
   claim if @is_closed { @round.phase == :revealed and @earlier.jobs.size % 12 == 11 }
 
 pub fn Progress.new(take earlier: Logbook, seed: Int) -> Progress {
@@ -79,16 +66,11 @@ pub fn Progress.make(edit self, move: Move, seed: Int) {
   }
 
   match move {
-    :pick(set) => if @round.puzzle.has_set(set) { @round.pick(set) }
-    :give_up => @round.give_up()
-    :turn(knob, clicks) => @round.turn(knob, clicks)
-    :center_knobs => @round.center_knobs()
-    :ask_for_hint => if @round.phase == :tuning { @has_hint = true }
-    :melt => @round.melt()
     :close_shop => if @is_day_over() { @is_closed = true }
     :next_job => if @round.phase == :revealed and @is_closed == @is_day_over() {
       self = Progress(@book(), seed)
     }
+    else => @round.make(move)
   }
 }
 
@@ -99,7 +81,7 @@ pub fn Progress.saved(self) -> Saved {
     number: @earlier.jobs.size,
     seed: @seed,
     work: @round.work(),
-    has_hint: @has_hint,
+    has_hint: @round.has_hint,
     is_closed: @is_closed,
   }
 
@@ -126,8 +108,8 @@ fn resume(saved: Saved, known: read Progress?) -> Progress? {
     else => next_puzzle(earlier, seed)
   }
 
-  var progress = Progress { earlier, seed, round: try Round.resume(puzzle, docket.work) }
-  progress.has_hint = docket.has_hint and progress.round.phase != :searching
+  round = try Round.resume(puzzle, docket.work, has_hint: docket.has_hint)
+  var progress = Progress { earlier, seed, round }
   progress.is_closed = docket.is_closed and progress.is_day_over()
 
   if progress.saved() == saved { progress } else { none }
@@ -200,7 +182,7 @@ spec fn Progress.is_saved_as(self, saved: Saved) -> Bool {
     and docket.number == @earlier.jobs.size
     and docket.seed == @seed
     and docket.work == @round.work()
-    and docket.has_hint == @has_hint
+    and docket.has_hint == @round.has_hint
     and docket.is_closed == @is_closed
 }
 

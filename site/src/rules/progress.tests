@@ -30,7 +30,7 @@ test "a move that doesn't suit the stage does nothing" {
 
 test "the way from a day's last job to the next day is through its certificate" {
   var progress = after(each(11, 23), [:give_up, :ask_for_hint, :melt, :next_job])
-  expect progress.is_day_over() and progress.has_hint and not progress.is_closed
+  expect progress.is_day_over() and progress.round.has_hint and not progress.is_closed
   progress.make(:close_shop, 9)
   expect progress.is_closed
   book = progress.book()

@@ -9,18 +9,31 @@ pub const most_picks = 3
 pub type Phase = searching | tuning | revealed
 pub type Finding = first_pick | later_pick | pointed_out
 
+// The last two are the shop's, and do nothing to a round.
+pub type Move =
+  | pick(set: Int)
+  | give_up
+  | turn(knob: Knob, clicks: Int)
+  | center_knobs
+  | ask_for_hint
+  | melt
+  | close_shop
+  | next_job
+
 pub type Round {
   pub readonly puzzle: Puzzle,
   pub readonly phase: Phase = :searching,
   // The sets that were picked, and turned out to be sound.
   pub readonly cleared: List<Int> = [],
   pub readonly finding: Finding? = none,
+  pub readonly has_hint: Bool = false,
   dials: [Dial; 5] = [0; 5],
 }
   claim (@finding is none) == (@phase == :searching)
   claim if @phase == :searching {
     every knob: Knob { @dials[Int(knob)] == 0 }
   }
+  claim if @has_hint { @phase != :searching }
   claim if @finding == some(:first_pick) { @cleared.is_empty() }
   // The faulty set never gets a sticker, and the search never outlasts the third wrong pick.
   claim not @cleared.has(@puzzle.culprit)
@@ -53,7 +66,7 @@ spec fn Work.is_real(self, puzzle: Puzzle) -> Bool {
 }
 
 pub fn Round.new(take puzzle: Puzzle) -> Round {
-  claim result.phase == :searching and result.cleared.is_empty()
+  claim result.phase == :searching and result.cleared.is_empty() and not result.has_hint
   claim identical(result.puzzle, old puzzle)
 
   Round { puzzle }
@@ -64,10 +77,13 @@ pub fn Round.work(self) -> Work {
 }
 
 // Plays the work again on a fresh round. If that doesn't lead to the same work, no player did it.
-pub fn Round.resume(take puzzle: Puzzle, work: Work) -> Round? {
-  spec is_real = work.is_real(old puzzle)
+pub fn Round.resume(take puzzle: Puzzle, work: Work, has_hint: Bool = false) -> Round? {
+  spec is_real = work.is_real(old puzzle) and (not has_hint or work.finding is not none)
   claim (result is not none) == is_real
-  claim if result is some(round) { identical(round.puzzle, old puzzle) and round.work() == work }
+  claim if result is some(round) {
+    identical(round.puzzle, old puzzle) and round.work() == work and round.has_hint == has_hint
+  }
+
   claim if result is some(round) {
     every set in round.cleared { round.puzzle.has_set(set) }
   }
@@ -81,7 +97,7 @@ pub fn Round.resume(take puzzle: Puzzle, work: Work) -> Round? {
         and round.finding == (if i == 3 { some(Finding.pointed_out) } else { none })
     }
 
-    invariant round.phase != :revealed
+    invariant round.phase != :revealed and not round.has_hint
 
     round.pick(set)
   }
@@ -93,8 +109,9 @@ pub fn Round.resume(take puzzle: Puzzle, work: Work) -> Round? {
   }
 
   for knob in Knob.all { round.turn(knob, work.dials[Int(knob)]) }
+  if has_hint { round.ask_for_hint() }
   if work.is_melted { round.melt() }
-  if round.work() == work { round } else { none }
+  if round.work() == work and round.has_hint == has_hint { round } else { none }
 }
 
 pub fn Round.dial(self, knob: Knob) -> Dial { @dials[Int(knob)] }
@@ -124,7 +141,22 @@ pub fn Round.is_seamless(self) -> Bool {
   not @is_faulty(@puzzle.culprit)
 }
 
-pub fn Round.pick(edit self, set: Int) {
+// Jobs and practice are both played through this. A move that doesn't suit the stage does nothing.
+pub fn Round.make(edit self, move: Move) {
+  claim identical(@puzzle, old @puzzle)
+
+  match move {
+    :pick(set) => if @puzzle.has_set(set) { @pick(set) }
+    :give_up => @give_up()
+    :turn(knob, clicks) => @turn(knob, clicks)
+    :center_knobs => @center_knobs()
+    :ask_for_hint => @ask_for_hint()
+    :melt => @melt()
+    :close_shop | :next_job => {}
+  }
+}
+
+fn Round.pick(edit self, set: Int) {
   claim identical(@puzzle, old @puzzle)
   claim if old @phase != :searching or (old @cleared).has(set) { identical(self, old self) }
   claim if old @phase == :searching {
@@ -152,7 +184,7 @@ pub fn Round.pick(edit self, set: Int) {
   }
 }
 
-pub fn Round.give_up(edit self) {
+fn Round.give_up(edit self) {
   claim identical(@puzzle, old @puzzle) and @cleared == old @cleared
   claim if old @phase != :searching { identical(self, old self) }
   claim if old @phase == :searching {
@@ -165,7 +197,7 @@ pub fn Round.give_up(edit self) {
 }
 
 // Turns one of the faulty set's knobs clockwise, as far as its stop allows.
-pub fn Round.turn(edit self, knob: Knob, clicks: Int) {
+fn Round.turn(edit self, knob: Knob, clicks: Int) {
   claim identical(self, Round { ..old self, dials: @dials })
   claim if @phase != :tuning { identical(self, old self) }
   claim if @phase == :tuning { @dial(knob) == max(-8, min(old @dial(knob) + clicks, 8)) }
@@ -175,11 +207,17 @@ pub fn Round.turn(edit self, knob: Knob, clicks: Int) {
   @dials[Int(knob)] = (@dial(knob) + clicks).clamp(-knob_travel, knob_travel)
 }
 
-pub fn Round.center_knobs(edit self) {
+fn Round.center_knobs(edit self) {
   claim identical(self, Round { ..old self, dials: @dials })
   claim if @phase == :tuning { @has_centered_knobs() } else { identical(self, old self) }
 
   if @phase == :tuning { @dials = [0; 5] }
+}
+
+fn Round.ask_for_hint(edit self) {
+  claim identical(self, Round { ..old self, has_hint: old @has_hint or @phase == :tuning })
+
+  if @phase == :tuning { @has_hint = true }
 }
 
 // The same round, with the knobs as the player found them.
@@ -190,7 +228,7 @@ pub fn Round.as_found(self) -> Round {
 }
 
 // Ends the round, if its set has been found.
-pub fn Round.melt(edit self) {
+fn Round.melt(edit self) {
   claim identical(self, Round {
     ..old self,
     phase: if old @phase == :tuning { :revealed } else { old @phase },

@@ -1,14 +1,14 @@
 // What one tab has that the others don't: its copy of the job in hand, its practice room, and its
 // switches.
 import ./chalk { ChalkLine }
-import ./practice { Choices, Practice }
-import ./progress { Move, Progress }
-import ./round { Round }
+import ./practice { Choices, practice_puzzle }
+import ./progress { Progress }
+import ./round { Move, Round }
 
 pub type Tab {
   pub readonly job: Progress,
   // This is none while the player is in the shop.
-  pub readonly practice: Practice? = none,
+  pub readonly practice: Round? = none,
   pub readonly choices: Choices = Choices {},
   pub readonly practice_deals: Int = 0,
   pub readonly has_chalk: Bool = false,
@@ -16,12 +16,12 @@ pub type Tab {
   pub readonly has_frames: Bool = false,
 }
   claim if @practice is some(practice) {
-    practice.is_of(@choices) and (not @has_chalk or practice.round.phase != :searching)
+    @choices.are_met_by(practice.puzzle) and (not @has_chalk or practice.phase != :searching)
   } else {
     not @has_chalk or @job.round.phase == :revealed
   }
   claim if @has_frames {
-    (if @practice is some(practice) { practice.round.phase } else { @job.round.phase }) == :revealed
+    (if @practice is some(practice) { practice.phase } else { @job.round.phase }) == :revealed
   }
 
 pub fn Tab.new(take job: Progress) -> Tab {
@@ -34,11 +34,7 @@ spec fn Tab.has_switches_off(self) -> Bool { not @has_chalk and not @has_frames 
 
 // The round that's in the window.
 pub fn Tab.round(self) -> read Round {
-  if @practice is some(practice) { practice.round } else { @job.round }
-}
-
-pub fn Tab.has_hint(self) -> Bool {
-  if @practice is some(practice) { practice.has_hint } else { @job.has_hint }
+  if @practice is some(practice) { practice } else { @job.round }
 }
 
 // Takes up the job as it now stands, and returns whether that puts a new puzzle in the window.
@@ -63,10 +59,10 @@ pub fn Tab.follow(edit self, take now: Progress) -> Bool {
 // Deals a new practice puzzle, in the shop or at any stage of another.
 pub fn Tab.deal_practice(edit self, choices: Choices, seed: Int) {
   claim identical(@job, old @job) and @choices == choices and @has_switches_off()
-  claim identical(@practice, some(Practice(choices, seed, old @practice_deals)))
+  claim identical(@practice, some(Round(practice_puzzle(choices, seed, old @practice_deals))))
   claim @practice_deals == old @practice_deals + 1
 
-  @practice = Practice(choices, seed, @practice_deals)
+  @practice = Round(practice_puzzle(choices, seed, @practice_deals))
   (@choices, @has_chalk, @has_frames) = (choices, false, false)
   @practice_deals += 1
 }
@@ -76,6 +72,22 @@ pub fn Tab.make_in_practice(edit self, move: Move) {
   claim (@practice is none) == (old @practice is none)
 
   if edit @practice is some(practice) { practice.make(move) }
+}
+
+// Until the shop moves on, a move does to a practice puzzle just what it would do to a job.
+pub proof fn practice_plays_like_a_job(tab: Tab, job: Progress, move: Move, seed: Int) {
+  require identical(tab.practice, some(job.round)) and move != :next_job
+
+  claim if after_making(tab, job, move, seed) returns after {
+    identical(after.0.practice, some(after.1.round))
+  }
+}
+
+fn after_making(tab: Tab, job: Progress, move: Move, seed: Int) -> (Tab, Progress) {
+  var practiced = copy tab, worked = copy job
+  practiced.make_in_practice(move)
+  worked.make(move, seed)
+  (practiced, worked)
 }
 
 pub fn Tab.leave_practice(edit self) {
@@ -88,7 +100,7 @@ pub fn Tab.leave_practice(edit self) {
 pub fn Tab.switch_chalk(edit self, is_on: Bool) {
   claim identical(@job, old @job) and (@practice is none) == (old @practice is none)
   claim @has_chalk == (is_on and (@practice is not none or @job.round.phase == :revealed))
-  claim if is_on and old @practice is some(before) and before.round.phase == :searching {
+  claim if is_on and old @practice is some(before) and before.phase == :searching {
     @round().finding == some(:pointed_out)
   }
 

@@ -39,7 +39,7 @@ test "no move in practice reaches the job in hand" {
     tab.make_in_practice(move)
   }
 
-  expect tab.job == job and tab.has_hint() and tab.round().phase == :revealed
+  expect tab.job == job and tab.round().has_hint and tab.round().phase == :revealed
   tab.leave_practice()
-  expect tab.round() == job.round and not tab.has_hint()
+  expect tab.round() == job.round and not tab.round().has_hint
 }
