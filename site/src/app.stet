@@ -20,7 +20,7 @@ claim never uses Storage.set except [
 ]
 
 // Only this tab's own moves make a sound, so coming back to a job makes none.
-claim never uses sound.play except [game.pick, game.turn, game.melt]
+claim never uses sound.make_notes except [game.pick, game.turn, game.melt]
 
 view Page() {
   <main class="dark" class.practice={game.is_practicing}>
@@ -31,7 +31,7 @@ view Page() {
       } else {
         <h1><small>"Fix the"</small>" Television Tower"</h1>
         // The certificate covers this button, and has its own.
-        if not game.is_closed { <PracticeButton/> }
+        if not game.shows_certificate { <PracticeButton/> }
       }
       <button
         class="ghost icon"
@@ -55,7 +55,7 @@ view Page() {
       <Bench key={game.practice_number}/>
     </div>
     if game.is_practicing { <PracticeChoices/> } else { <Scorecard/> }
-    if game.is_closed { <Certificate/> }
+    if game.shows_certificate { <Certificate/> }
     <dialog.ConfirmDialog/>
     <tooltips.Tooltips/>
   </main>

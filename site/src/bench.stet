@@ -83,7 +83,11 @@ view Verdict() {
     <Reading label="As found" round={game.round.as_found()} is_original={true}/>
     <Reading label="Your repair" round={game.round} is_original={false}/>
   </div>
-  <Switch label="Put the frames back" is_on={game.has_frames} on.flip={game.switch_frames(value)}/>
+  <Switch
+    label="Put the frames back"
+    is_on={game.are_frames_back}
+    on.flip={game.switch_frames(value)}
+  />
   <ChalkSwitch/>
   <button class="primary" on.click={move_on(event)}>
     if game.is_practicing {

@@ -24,7 +24,7 @@ var this_tab = Tab(Progress.open(@slot.value, seed(), asked_seed() is not none))
 
 pub live round = @this_tab.round()
 pub live has_chalk = @this_tab.has_chalk
-pub live has_frames = @this_tab.has_frames
+pub live are_frames_back = @this_tab.are_frames_back
 pub live is_practicing = @this_tab.practice is not none
 pub live choices = @this_tab.choices
 
@@ -34,10 +34,10 @@ pub live practice_number = if @is_practicing { @this_tab.practice_deals } else {
 // Whether the puzzle in the window was dealt by a change of choice.
 pub var was_chosen = false
 
-pub live book = @this_tab.job.book()
-pub live is_day_over = @this_tab.job.is_day_over()
-pub live is_closed = @this_tab.job.is_closed and not @is_practicing
-pub live job_index = @this_tab.job.earlier.jobs.size
+pub live book = @this_tab.progress.book()
+pub live is_day_over = @this_tab.progress.is_day_over()
+pub live shows_certificate = @this_tab.progress.shows_certificate and not @is_practicing
+pub live job_index = @this_tab.progress.earlier.jobs.size
 pub live day = @job_index / jobs_per_day + 1
 pub live today: List<Job> = @book.jobs[(@day - 1) * jobs_per_day..]
 
@@ -87,7 +87,7 @@ pub fn toggle_pause() {
 
 pub fn step(way: Way) {
   claim play never called
-  claim never uses sound.play
+  claim never uses sound.make_notes
 
   @playhead = @playhead.stepped(@round.puzzle, way)
 }
@@ -96,7 +96,7 @@ task start { save_opening() }
 
 // Keeps a job that was dealt as the page opened, unless another tab has saved something meanwhile.
 fn save_opening() {
-  (found, opened) = (copy @slot.value, @this_tab.job.saved())
+  (found, opened) = (copy @slot.value, @this_tab.progress.saved())
   @slot.change(it => if it == found { it = copy opened })
 }
 
@@ -115,8 +115,8 @@ fn play_in_shop(seen: Tab, move: Move?) -> Bool {
   proved require seen.practice is none
 
   dealing_seed = seed()
-  show(@slot.change(it => seen.job.play(edit it, move, dealing_seed)))
-  @this_tab.job.is_same_job(seen.job)
+  show(@slot.change(it => seen.progress.catch_up(edit it, dealing_seed, move: move)))
+  @this_tab.progress.is_same_job(seen.progress)
 }
 
 fn show(take now: Progress) {

@@ -18,7 +18,7 @@ fn density() -> F64 {
 // needn't come back together, so any one of them has everything set up again.
 var is_wiped = false
 
-fn play(canvas: HTMLCanvasElement) {
+fn keep_painting(canvas: HTMLCanvasElement) {
   front = Scenery()
   for layer in [canvas] + front.canvases() { layer.on_contextrestored(_ => @is_wiped = true) }
   loop {
@@ -28,7 +28,7 @@ fn play(canvas: HTMLCanvasElement) {
     @is_wiped = false
     while sets == game.round.puzzle.sets and painted_density == density() and not @is_wiped {
       film.paint(pen, game.shown, game.film_seconds)
-      front.paint(pen, sets, if game.has_frames { 0.0 } else { game.melted })
+      front.paint(pen, sets, if game.are_frames_back { 0.0 } else { game.melted })
       chalk.paint(pen, game.chalk_lines, game.round.puzzle.channel)
       _ = await Window.next_frame()
     }
@@ -40,7 +40,7 @@ pub view ShopWindow() {
     <canvas
       role="img"
       aria-label="{game.round.puzzle.channel.title}, playing across a heap of televisions"
-      on.mount={await play(element)}
+      on.mount={await keep_painting(element)}
     ></canvas>
     if game.round.phase == :searching {
       for i, set in game.round.puzzle.sets key i {

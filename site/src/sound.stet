@@ -11,17 +11,19 @@ var audio: AudioContext? = none
 pub fn toggle() { @muting.set(not @is_muted) }
 
 // Every click sounds the same, so the ear can't find the cure.
-pub fn click() { play([1400.0], :square, 0.025) }
+pub fn click() { make_notes([1400.0], :square, 0.025) }
 
-pub fn buzz() { play([130.0, 98.0], :sawtooth, 0.2) }
+pub fn buzz() { make_notes([130.0, 98.0], :sawtooth, 0.2) }
 
-pub fn chime() { play([659.3, 987.8], :triangle, 0.4) }
+pub fn chime() { make_notes([659.3, 987.8], :triangle, 0.4) }
 
-pub fn fanfare() { play([392.0, 523.3, 659.3, 784.0, 1046.5], :triangle, 1.2) }
+pub fn fanfare() {
+  make_notes([392.0, 523.3, 659.3, 784.0, 1046.5], :triangle, 1.2)
+}
 
-pub fn sigh() { play([392.0, 349.2, 311.1], :triangle, 0.8) }
+pub fn sigh() { make_notes([392.0, 349.2, 311.1], :triangle, 0.8) }
 
-fn play(notes: [F64], wave: OscillatorType, seconds: F64) {
+fn make_notes(notes: [F64], wave: OscillatorType, seconds: F64) {
   if @is_muted { return }
   if @audio is none and window.supports("AudioContext") { @audio = AudioContext() }
   context = @audio else return

@@ -27,7 +27,7 @@ pub fn is_broken(link: Link, glimpse: Glimpse) -> Bool {
 // and kept its speed. A fault that slides an outline along itself leaves no trace, as with a
 // horizon that's shifted sideways.
 pub fn break_per_grain(link: Link, placement: Placement) -> F64 {
-  (here, center) = (link.here, placement.screen().center())
+  (here, center) = (link.here, placement.suspect_screen().center())
   one_grain = Distortion(knob => if knob == placement.fault.knob { 1.0 } else { 0.0 })
   moved = one_grain.apply(here.at, center) - here.at
   (moved.along(here.normal) + here.speed * one_grain.lead).abs()
@@ -37,7 +37,7 @@ pub fn break_per_grain(link: Link, placement: Placement) -> F64 {
 // sighted. The eye would join it to any outline of its own color, so the gap has to be clear of
 // all.
 fn has_gap(link: Link, glimpse: Glimpse) -> Bool {
-  (screen, fault) = (glimpse.placement.screen(), glimpse.placement.fault)
+  (screen, fault) = (glimpse.placement.suspect_screen(), glimpse.placement.fault)
   (shape, found) = (glimpse.now[link.shape], distortion.as_found(fault))
   (first, last) = link.ends()
   points = stretch(shape.outline, first.place, last.place)

@@ -7,8 +7,7 @@ import ./heap { Television, are_neighbors }
 // The suspect is the set that has the fault.
 pub data Placement { sets: [Television], channel: Channel, suspect: Int, fault: Fault }
 
-// The suspect's screen.
-pub fn Placement.screen(self) -> Rect { @sets[@suspect].screen() }
+pub fn Placement.suspect_screen(self) -> Rect { @sets[@suspect].screen() }
 
 // The suspect is never its own neighbor, and nor is a set that stands apart from it.
 pub spec fn Placement.is_neighbor(self, other: Int) -> Bool {

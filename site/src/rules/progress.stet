@@ -9,12 +9,11 @@ pub type Progress {
   pub readonly earlier: Logbook,
   pub readonly seed: Int,
   pub readonly round: Round,
-  // Whether the day's certificate is open.
-  pub readonly is_closed: Bool = false,
+  pub readonly shows_certificate: Bool = false,
 }
   claim identical(@round.puzzle, next_puzzle(@earlier, @seed))
   claim every set in @round.cleared { @round.puzzle.has_set(set) }
-  claim if @is_closed { @round.phase == :revealed and @earlier.jobs.size % 12 == 11 }
+  claim if @shows_certificate { @round.phase == :revealed and @earlier.jobs.size % 12 == 11 }
 
 pub fn Progress.new(take earlier: Logbook, seed: Int) -> Progress {
   claim result.earlier == old earlier and result.seed == seed and not result.is_begun()
@@ -42,7 +41,7 @@ pub fn Progress.make(edit self, move: Move, seed: Int) {
   spec was = old self
   spec moves_on = move == :next_job
     and was.round.phase == :revealed
-    and (was.is_closed or was.earlier.jobs.size % 12 != 11)
+    and (was.shows_certificate or was.earlier.jobs.size % 12 != 11)
   claim if moves_on { identical(self, Progress(was.book(), seed)) } else { @is_same_job(was) }
 
   // Only the melt changes the logbook, and it adds just this job's line.
@@ -66,8 +65,8 @@ pub fn Progress.make(edit self, move: Move, seed: Int) {
   }
 
   match move {
-    :close_shop => if @is_day_over() { @is_closed = true }
-    :next_job => if @round.phase == :revealed and @is_closed == @is_day_over() {
+    :close_shop => if @is_day_over() { @shows_certificate = true }
+    :next_job => if @round.phase == :revealed and @shows_certificate == @is_day_over() {
       self = Progress(@book(), seed)
     }
     else => @round.make(move)
@@ -82,7 +81,7 @@ pub fn Progress.saved(self) -> Saved {
     seed: @seed,
     work: @round.work(),
     has_hint: @round.has_hint,
-    is_closed: @is_closed,
+    is_closed: @shows_certificate,
   }
 
   Saved { jobs: @book().jobs, in_hand: docket }
@@ -110,7 +109,7 @@ fn resume(saved: Saved, known: read Progress?) -> Progress? {
 
   round = try Round.resume(puzzle, docket.work, has_hint: docket.has_hint)
   var progress = Progress { earlier, seed, round }
-  progress.is_closed = docket.is_closed and progress.is_day_over()
+  progress.shows_certificate = docket.is_closed and progress.is_day_over()
 
   if progress.saved() == saved { progress } else { none }
 }
@@ -135,9 +134,9 @@ pub fn Progress.open(saved: Saved, seed: Int, is_asked_for: Bool) -> Progress {
   kept else Progress(Logbook { jobs: saved.jobs }, seed)
 }
 
-// Catches a tab up with what's saved, and makes its move there. The tab may have missed what others
-// did, so a move that was meant for another job is dropped.
-pub fn Progress.play(self, edit saved: Saved, move: Move?, seed: Int) -> Progress {
+// Catches a tab up with what's saved, and then makes its move there, if it has one. The tab may
+// have missed what others did, so a move that was meant for another job is dropped.
+pub fn Progress.catch_up(self, edit saved: Saved, seed: Int, move: Move? = none) -> Progress {
   claim result.is_saved_as(saved)
 
   // However far behind this tab is, its move does just what it would in the tab that saved last.
@@ -183,7 +182,7 @@ spec fn Progress.is_saved_as(self, saved: Saved) -> Bool {
     and docket.seed == @seed
     and docket.work == @round.work()
     and docket.has_hint == @round.has_hint
-    and docket.is_closed == @is_closed
+    and docket.is_closed == @shows_certificate
 }
 
 spec fn after_making(progress: Progress, move: Move, seed: Int) -> Progress {

@@ -30,9 +30,9 @@ test "a move that doesn't suit the stage does nothing" {
 
 test "the way from a day's last job to the next day is through its certificate" {
   var progress = after(each(11, 23), [:give_up, :ask_for_hint, :melt, :next_job])
-  expect progress.is_day_over() and progress.round.has_hint and not progress.is_closed
+  expect progress.is_day_over() and progress.round.has_hint and not progress.shows_certificate
   progress.make(:close_shop, 9)
-  expect progress.is_closed
+  expect progress.shows_certificate
   book = progress.book()
   progress.make(:next_job, 9)
   expect progress == Progress(book, 9)
@@ -85,7 +85,11 @@ fn move_for(step: Step, seen: Progress) -> Move? {
     :finish_stage => match seen.round.phase {
       :searching => :give_up
       :tuning => :melt
-      :revealed => if seen.is_day_over() and not seen.is_closed { :close_shop } else { :next_job }
+      :revealed => if seen.is_day_over() and not seen.shows_certificate {
+        :close_shop
+      } else {
+        :next_job
+      }
     }
     else => none
   }
@@ -106,7 +110,7 @@ test "tabs that miss each other's moves play as one player would, who never save
     tabs[tab] = if step is :reload {
       Progress.open(stored, tab, false)
     } else {
-      tabs[tab].play(edit stored, move, tab)
+      tabs[tab].catch_up(edit stored, tab, move: move)
     }
 
     expect tabs[tab] == player and stored.jobs == player.book().jobs

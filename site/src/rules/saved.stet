@@ -9,6 +9,7 @@ pub data Saved { jobs: List<Job> = [], in_hand: Docket? = none }
 pub Saved is Json
 
 // The puzzle isn't saved. It's dealt again, from the seed and the logbook's first `number` jobs.
+// `is_closed` is the saved name for the day's certificate being shown.
 pub data Docket { number: Size, seed: Int, work: Work, has_hint: Bool, is_closed: Bool }
 
 // Damage to the job in hand costs only that job, even where it leaves text that isn't JSON.

@@ -1,27 +1,27 @@
 import ./logbook { Logbook }
 
-fn job_after(moves: [Move]) -> Progress {
-  var job = Progress(Logbook {}, 9)
-  for move in moves { job.make(move, 9) }
-  job
+fn progress_after(moves: [Move]) -> Progress {
+  var progress = Progress(Logbook {}, 9)
+  for move in moves { progress.make(move, 9) }
+  progress
 }
 
 test "chalk can't be switched on for a job until it's melted, or brought back from practice" {
-  job = job_after(each(List<Move>(), [:pick(0)], [:pick(12)]))
-  var tab = Tab(job)
+  progress = progress_after(each(List<Move>(), [:pick(0)], [:pick(12)]))
+  var tab = Tab(progress)
   tab.switch_chalk(true)
-  expect tab.chalk_lines(0.0).is_empty() and tab.job == job
+  expect tab.chalk_lines(0.0).is_empty() and tab.progress == progress
 
   tab.deal_practice(Choices {}, 9)
   tab.switch_chalk(true)
   expect tab.round().finding == some(:pointed_out)
   expect tab.chalk_lines(tab.round().puzzle.opening).size >= 2
   tab.leave_practice()
-  expect tab.chalk_lines(0.0).is_empty() and tab.job == job
+  expect tab.chalk_lines(0.0).is_empty() and tab.progress == progress
 }
 
 test "chalk stays where it is as the knobs turn, and through the melt" {
-  var tab = Tab(job_after([]))
+  var tab = Tab(progress_after([]))
   tab.deal_practice(Choices { kind: :timing }, 9)
   tab.switch_chalk(true)
   lines = tab.chalk_lines(5.0)
@@ -32,14 +32,14 @@ test "chalk stays where it is as the knobs turn, and through the melt" {
 }
 
 test "no move in practice reaches the job in hand" {
-  job = job_after([:give_up, :melt])
-  var tab = Tab(job)
+  progress = progress_after([:give_up, :melt])
+  var tab = Tab(progress)
   tab.deal_practice(Choices {}, 9)
   for move in [Move.pick(0), :give_up, :ask_for_hint, :melt, :close_shop, :next_job] {
     tab.make_in_practice(move)
   }
 
-  expect tab.job == job and tab.round().has_hint and tab.round().phase == :revealed
+  expect tab.progress == progress and tab.round().has_hint and tab.round().phase == :revealed
   tab.leave_practice()
-  expect tab.round() == job.round and not tab.round().has_hint
+  expect tab.round() == progress.round and not tab.round().has_hint
 }
