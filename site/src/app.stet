@@ -4,18 +4,19 @@ import widgets/tooltips
 import ./bench { Bench }
 import ./game
 import ./practice_room { PracticeButton, PracticeChoices }
+import ./saving
 import ./scorecard { Certificate, Scorecard }
 import ./shop_window { ShopWindow }
 import ./sound
 import ./stepper { Stepper }
 
 // No handler starts over without asking, and only these four save anything.
-claim before game.start_over() { dialog.confirm returned true }
+claim before saving.wipe() { dialog.confirm returned true }
 
 claim never uses Storage.set except [
-  game.save_opening,
-  game.play_in_shop,
-  game.start_over,
+  saving.save_opening,
+  saving.catch_up,
+  saving.wipe,
   sound.toggle,
 ]
 

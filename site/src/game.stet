@@ -1,26 +1,18 @@
 // The state of the game, and all that the player can do to it.
-import router
-import storage
+import ./address { seed }
 import ./rules/fault { Knob }
-import ./rules/logbook { Job, Logbook, jobs_per_day }
+import ./rules/logbook { Job, jobs_per_day }
 import ./rules/playhead { Playhead, Way }
 import ./rules/practice { Choices }
 import ./rules/progress { Progress }
 import ./rules/round { Move }
-import ./rules/saved { Saved }
 import ./rules/tab { Tab }
+import ./saving
 import ./sound
 
 const melt_seconds = 2.6
 
-// An address such as /?seed=7 deals the same puzzle whenever the logbook is the same.
-fn asked_seed() -> Int? { router.query("seed")?.to_int() }
-
-fn seed() -> Int { asked_seed() else Random.below(1 << 40) }
-
-live slot = storage.slot("logbook", Saved {}, from_text: saved.read, on.outside_change: play(none))
-
-var this_tab = Tab(Progress.open(@slot.value, seed(), asked_seed() is not none))
+var this_tab = Tab(saving.opened)
 
 pub live round = @this_tab.round()
 pub live has_chalk = @this_tab.has_chalk
@@ -86,40 +78,32 @@ pub fn toggle_pause() {
 }
 
 pub fn step(way: Way) {
-  claim play never called
+  claim make never called and saving.catch_up never called
   claim never uses sound.make_notes
 
   @playhead = @playhead.stepped(@round.puzzle, way)
 }
 
-task start { save_opening() }
+// Makes a move in the room that the player is in. Returns whether its puzzle is still the same,
+// which it isn't if another tab has moved on to a new job meanwhile.
+fn make(move: Move) -> ignorable Bool {
+  if @this_tab.practice is none {
+    seen = copy @this_tab
+    follow(saving.catch_up(seen, move: move))
+    return @this_tab.progress.is_same_job(seen.progress)
+  }
 
-// Keeps a job that was dealt as the page opened, unless another tab has saved something meanwhile.
-fn save_opening() {
-  (found, opened) = (copy @slot.value, @this_tab.progress.saved())
-  @slot.change(it => if it == found { it = copy opened })
-}
-
-// Makes a move in the room that the player is in. Returns whether its puzzle is still the same.
-// A tab that's in practice catches up with the others only when it leaves.
-fn play(move: Move?) -> ignorable Bool {
-  if @this_tab.practice is none { return play_in_shop(copy @this_tab, move) }
-  if move is some(made) { @this_tab.make_in_practice(made) }
+  @this_tab.make_in_practice(move)
   skip_the_melt_if_asked()
   true
 }
 
-// Catches up with the other tabs, and makes the move if there is one. Returns whether the job is
-// still the one that this tab was showing.
-fn play_in_shop(seen: Tab, move: Move?) -> Bool {
-  proved require seen.practice is none
-
-  dealing_seed = seed()
-  show(@slot.change(it => seen.progress.catch_up(edit it, dealing_seed, move: move)))
-  @this_tab.progress.is_same_job(seen.progress)
+// Takes up what another tab has saved. A tab that's in practice does so only when it leaves.
+pub fn catch_up() {
+  if @this_tab.practice is none { follow(saving.catch_up(@this_tab)) }
 }
 
-fn show(take now: Progress) {
+fn follow(take now: Progress) {
   if @this_tab.follow(now) { start_film() }
   skip_the_melt_if_asked()
 }
@@ -133,23 +117,23 @@ fn skip_the_melt_if_asked() {
 }
 
 pub fn pick(set: Int) {
-  if not play(:pick(set)) { return }
+  if not make(:pick(set)) { return }
   if set == @round.puzzle.culprit { sound.chime() } else { sound.buzz() }
 }
 
-pub fn give_up() { play(:give_up) }
+pub fn give_up() { make(:give_up) }
 
 pub fn turn(knob: Knob, clicks: Int) {
   before = @round.dial(knob)
-  if play(:turn(knob, clicks)) and @round.dial(knob) != before { sound.click() }
+  if make(:turn(knob, clicks)) and @round.dial(knob) != before { sound.click() }
 }
 
-pub fn center_knobs() { play(:center_knobs) }
+pub fn center_knobs() { make(:center_knobs) }
 
-pub fn ask_for_hint() { play(:ask_for_hint) }
+pub fn ask_for_hint() { make(:ask_for_hint) }
 
 pub fn melt() {
-  if play(:melt) and @round.line() is some(job) {
+  if make(:melt) and @round.line() is some(job) {
     if job.was_seamless { sound.fanfare() } else { sound.sigh() }
   }
 }
@@ -160,9 +144,9 @@ pub fn switch_chalk(is_on: Bool) { @this_tab.switch_chalk(is_on) }
 
 pub fn switch_frames(is_on: Bool) { @this_tab.switch_frames(is_on) }
 
-pub fn close_shop() { play(:close_shop) }
+pub fn close_shop() { make(:close_shop) }
 
-pub fn next_job() { play(:next_job) }
+pub fn next_job() { make(:next_job) }
 
 // Enters the practice room, or deals another puzzle there.
 pub fn practice() {
@@ -179,14 +163,10 @@ pub fn choose(choices: Choices) {
 
 pub fn back_to_shop() {
   @this_tab.leave_practice()
-  play(none)
+  catch_up()
   start_film()
   @was_chosen = false
   if @round.phase == :revealed { @melted = 1.0 }
 }
 
-pub fn start_over() {
-  fresh = Progress(Logbook {}, seed())
-  @slot.set(fresh.saved())
-  show(fresh)
-}
+pub fn start_over() { follow(saving.wipe()) }

@@ -7,7 +7,9 @@ import ./helpers {
   click_all, first_puzzle, has_heap_of, heading, knobs, lamps, open_shop, progress, set_label,
   stored_text, usual_seed,
 }
+import ./rules/logbook { Logbook }
 import ./rules/puzzle { Puzzle, next_puzzle }
+import ./rules/saved
 
 with test_tabs
 
