@@ -2,6 +2,7 @@ import icons { Icon }
 import widgets/dialog
 import widgets/tooltips
 import ./bench { Bench }
+import ./film_clock
 import ./game
 import ./practice_room { PracticeButton, PracticeChoices }
 import ./saving
@@ -21,7 +22,7 @@ claim never uses Storage.set except [
 ]
 
 // Only this tab's own moves make a sound, so coming back to a job makes none.
-claim never uses sound.make_notes except [game.pick, game.turn, game.melt]
+claim never uses sound.make_notes except [game.pick, game.turn, game.melt_frames]
 
 view Page() {
   <main class="dark" class.practice={game.is_practicing}>
@@ -36,10 +37,10 @@ view Page() {
       }
       <button
         class="ghost icon"
-        aria-label={if game.is_paused { "Play" } else { "Pause" }}
-        on.click={game.toggle_pause()}
+        aria-label={if film_clock.is_paused { "Play" } else { "Pause" }}
+        on.click={film_clock.toggle_pause()}
       >
-        <Icon name={if game.is_paused { icons.play } else { icons.pause }}/>
+        <Icon name={if film_clock.is_paused { icons.play } else { icons.pause }}/>
       </button>
       <button
         class="ghost icon"
@@ -52,7 +53,7 @@ view Page() {
     <div class="stage"><ShopWindow/></div>
     // The stepper is above the bench, so that it stays put as the bench's words change.
     <div class="controls">
-      if game.is_paused { <Stepper/> }
+      if film_clock.is_paused { <Stepper/> }
       <Bench key={game.practice_number}/>
     </div>
     if game.is_practicing { <PracticeChoices/> } else { <Scorecard/> }

@@ -16,7 +16,7 @@ pub view Bench() {
     if game.book.jobs.is_empty() and not game.is_practicing {
       <small class="invitation">
         "New here? "
-        <button class="link" on.click={game.practice()}>"Try the practice room first."</button>
+        <button class="link" on.click={game.deal_practice()}>"Try the practice room first."</button>
       </small>
     }
   </section>
@@ -25,8 +25,7 @@ pub view Bench() {
 view Searching() {
   live picks_left = most_picks - game.round.cleared.size
 
-  // A choice keeps the focus, or the arrow keys couldn't go down its list.
-  <h2 tabindex="-1" autofocus={not game.was_chosen}>"Which set is wrong?"</h2>
+  <h2 tabindex="-1" autofocus={not game.choice_keeps_focus}>"Which set is wrong?"</h2>
   <p role="status">
     if game.round.cleared.is_empty() {
       "One picture runs across all these screens, but one set is shifted, zoomed, tilted or late. "
@@ -72,7 +71,7 @@ view Tuning(finding: Finding) {
     </div>
   </div>
   if game.is_practicing { <ChalkSwitch/> }
-  <button class="primary" on.click={game.melt()}>"Melt the frames"</button>
+  <button class="primary" on.click={game.melt_frames()}>"Melt the frames"</button>
 }
 
 view Verdict() {
@@ -104,7 +103,7 @@ view Verdict() {
 fn move_on(event: PointerEvent) {
   if event.click_count > 1 { return }
   if game.is_practicing {
-    game.practice()
+    game.deal_practice()
   } else if game.is_day_over {
     game.close_shop()
   } else {

@@ -1,16 +1,15 @@
-// The state of the game, and all that the player can do to it.
+// The room that the player is in, the puzzle in its window, and the moves that can be made on it.
 import ./address { seed }
+import ./film_clock
+import ./melt
 import ./rules/fault { Knob }
 import ./rules/logbook { Job, jobs_per_day }
-import ./rules/playhead { Playhead, Way }
 import ./rules/practice { Choices }
 import ./rules/progress { Progress }
 import ./rules/round { Move }
 import ./rules/tab { Tab }
 import ./saving
 import ./sound
-
-const melt_seconds = 2.6
 
 var this_tab = Tab(saving.opened)
 
@@ -23,8 +22,8 @@ pub live choices = @this_tab.choices
 // The practice puzzles are numbered from 1, and the shop is 0.
 pub live practice_number = if @is_practicing { @this_tab.practice_deals } else { 0 }
 
-// Whether the puzzle in the window was dealt by a change of choice.
-pub var was_chosen = false
+// A list in the practice room keeps the focus when it deals, or the arrow keys couldn't go down it.
+pub var choice_keeps_focus = false
 
 pub live book = @this_tab.progress.book()
 pub live is_day_over = @this_tab.progress.is_day_over()
@@ -37,51 +36,22 @@ pub live today: List<Job> = @book.jobs[(@day - 1) * jobs_per_day..]
 pub var shows_original = false
 pub live shown = if @shows_original { @round.as_found() } else { @round }
 
-pub var is_paused = prefers_stillness()
-pub var playhead = Playhead(@round.puzzle.opening)
-pub live film_seconds = @playhead.seconds()
-pub live chalk_lines = @this_tab.chalk_lines(@film_seconds)
+pub live chalk_lines = @this_tab.chalk_lines(film_clock.seconds)
 
 // The sets that the chalk leads to. They change too quickly to name while the film plays.
-pub live named_sets: List<Int> = if @is_paused {
+pub live named_sets: List<Int> = if film_clock.is_paused {
   @chalk_lines.map(line => line.witness)
 } else {
   []
 }
 
-// However the film came to be still, the picture that it rests on says which set is wrong.
-tested claim if @is_paused { @round.puzzle.is_clear_at(@film_seconds) }
+task start { put_in_window(is_coming_back: true) }
 
-// This goes from 0 to 1 as the frames melt.
-pub var melted = if @round.phase == :revealed { 1.0 } else { 0.0 }
-
-fn prefers_stillness() -> Bool { Window.matches_media("(prefers-reduced-motion: reduce)") }
-
-task keep_time {
-  var last_frame = await Window.next_frame()
-  loop {
-    now = await Window.next_frame()
-
-    // A hidden tab gets no frames, so a long gap counts as a short one.
-    seconds = min(now - last_frame, 250.0) / 1000.0
-    last_frame = now
-    if not @is_paused { @playhead = Playhead(@film_seconds + seconds) }
-    if @round.phase == :revealed { @melted = min(@melted + seconds / melt_seconds, 1.0) }
-  }
-}
-
-pub fn toggle_pause() {
-  @is_paused = not @is_paused
-  if @is_paused {
-    @playhead = Playhead(@round.puzzle.still_from(@film_seconds))
-  }
-}
-
-pub fn step(way: Way) {
-  claim make never called and saving.catch_up never called
-  claim never uses sound.make_notes
-
-  @playhead = @playhead.stepped(@round.puzzle, way)
+// Shows the round from its opening picture. If the player is coming back to it, any melt is over.
+fn put_in_window(is_coming_back: Bool = false) {
+  film_clock.rewind()
+  melt.reset(is_over: is_coming_back and @round.phase == :revealed)
+  @shows_original = false
 }
 
 // Makes a move in the room that the player is in. Returns whether its puzzle is still the same,
@@ -94,7 +64,7 @@ fn make(move: Move) -> ignorable Bool {
   }
 
   @this_tab.make_in_practice(move)
-  skip_the_melt_if_asked()
+  melt.skip_if_asked()
   true
 }
 
@@ -104,16 +74,8 @@ pub fn catch_up() {
 }
 
 fn follow(take now: Progress) {
-  if @this_tab.follow(now) { start_film() }
-  skip_the_melt_if_asked()
-}
-
-fn start_film() {
-  (@playhead, @melted, @shows_original) = (Playhead(@round.puzzle.opening), 0.0, false)
-}
-
-fn skip_the_melt_if_asked() {
-  if @round.phase == :revealed and prefers_stillness() { @melted = 1.0 }
+  if @this_tab.follow(now) { put_in_window() }
+  melt.skip_if_asked()
 }
 
 pub fn pick(set: Int) {
@@ -132,7 +94,7 @@ pub fn center_knobs() { make(:center_knobs) }
 
 pub fn ask_for_hint() { make(:ask_for_hint) }
 
-pub fn melt() {
+pub fn melt_frames() {
   if make(:melt) and @round.line() is some(job) {
     if job.was_seamless { sound.fanfare() } else { sound.sigh() }
   }
@@ -148,25 +110,18 @@ pub fn close_shop() { make(:close_shop) }
 
 pub fn next_job() { make(:next_job) }
 
-// Enters the practice room, or deals another puzzle there.
-pub fn practice() {
-  @this_tab.deal_practice(@choices, seed())
-  start_film()
-  @was_chosen = false
-}
-
-pub fn choose(choices: Choices) {
-  @this_tab.deal_practice(choices, seed())
-  start_film()
-  @was_chosen = true
+// Enters the practice room, or deals another puzzle there. `chosen` is for a change of choice.
+pub fn deal_practice(chosen: Choices? = none) {
+  @this_tab.deal_practice(chosen else @choices, seed())
+  @choice_keeps_focus = chosen is not none
+  put_in_window()
 }
 
 pub fn back_to_shop() {
   @this_tab.leave_practice()
-  catch_up()
-  start_film()
-  @was_chosen = false
-  if @round.phase == :revealed { @melted = 1.0 }
+  _ = @this_tab.follow(saving.catch_up(@this_tab))
+  @choice_keeps_focus = false
+  put_in_window(is_coming_back: true)
 }
 
 pub fn start_over() { follow(saving.wipe()) }

@@ -1,12 +1,11 @@
-// The way into the practice room and out of it, and the choices that stand in for the scorecard
-// there.
+// The way into the practice room, and the choices that stand in for the scorecard there.
 import ./channels/channel { Channel }
 import ./game
 import ./rules/fault { Kind, sizes }
 import ./rules/practice { Choices }
 
 pub view PracticeButton() {
-  <button class="small" on.click={game.practice()}>"Practice"</button>
+  <button class="small" on.click={game.deal_practice()}>"Practice"</button>
 }
 
 pub view PracticeChoices() {
@@ -16,7 +15,10 @@ pub view PracticeChoices() {
     <p>"Nothing in practice is scored or saved."</p>
     <label>
       "Fault"
-      <select value={@chosen.kind} on.change={game.choose(Choices { ..@chosen, kind: value })}>
+      <select
+        value={@chosen.kind}
+        on.change={game.deal_practice(chosen: Choices { ..@chosen, kind: value })}
+      >
         for kind in Kind.all {
           <option value={kind.name}>{kind.label}</option>
         }
@@ -24,7 +26,10 @@ pub view PracticeChoices() {
     </label>
     <label>
       "Size"
-      <select value={@chosen.rung} on.change={game.choose(Choices { ..@chosen, rung: value })}>
+      <select
+        value={@chosen.rung}
+        on.change={game.deal_practice(chosen: Choices { ..@chosen, rung: value })}
+      >
         for rung, size in sizes key rung {
           <option value="{rung}">{@chosen.kind.amount(size)}</option>
         }
@@ -34,7 +39,7 @@ pub view PracticeChoices() {
       "Channel"
       <select
         value={@chosen.channel}
-        on.change={game.choose(Choices { ..@chosen, channel: value })}
+        on.change={game.deal_practice(chosen: Choices { ..@chosen, channel: value })}
       >
         for channel in Channel.all {
           <option value={channel.name}>{channel.title}</option>
@@ -43,7 +48,7 @@ pub view PracticeChoices() {
     </label>
     // After the melt, this button is on the bench.
     if game.round.phase != :revealed {
-      <button on.click={game.practice()}>"Another one"</button>
+      <button on.click={game.deal_practice()}>"Another one"</button>
     }
   </section>
 }

@@ -1,6 +1,8 @@
 // The shop window: a canvas that plays the film across the heap.
 import browser
+import ./film_clock
 import ./game
+import ./melt
 import ./paint/chalk
 import ./paint/film
 import ./paint/scenery { Scenery, prepare }
@@ -27,8 +29,8 @@ fn keep_painting(canvas: HTMLCanvasElement) {
     front.set_up(sets, painted_density)
     @is_wiped = false
     while sets == game.round.puzzle.sets and painted_density == density() and not @is_wiped {
-      film.paint(pen, game.shown, game.film_seconds)
-      front.paint(pen, sets, if game.are_frames_back { 0.0 } else { game.melted })
+      film.paint(pen, game.shown, film_clock.seconds)
+      front.paint(pen, sets, if game.are_frames_back { 0.0 } else { melt.amount })
       chalk.paint(pen, game.chalk_lines, game.round.puzzle.channel)
       _ = await Window.next_frame()
     }
