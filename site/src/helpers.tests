@@ -1,12 +1,38 @@
 import json
 import test_tabs { BrowserTab, css, open_blank_tab }
-import ./rules/logbook { Logbook }
-import ./rules/puzzle { Puzzle }
+import ./channels/channel { Channel }
+import ./rules/evidence { witnesses }
+import ./rules/fault { Kind, Knob }
+import ./rules/logbook { Job, Logbook }
+import ./rules/puzzle { Puzzle, next_puzzle }
 
 // Given the seed, a test can deal the same puzzle as the page, and so know the answer.
 pub const usual_seed = 9
 
-pub fn first_puzzle() -> Puzzle { puzzle.next_puzzle(Logbook {}, usual_seed) }
+pub fn first_puzzle() -> Puzzle { next_puzzle(Logbook {}, usual_seed) }
+
+// A logbook and a seed from which the page deals this knob's fault on this channel, to a player who
+// has noticed `wins` faults of its kind.
+pub fn job_on(channel: Channel, knob: Knob, wins: Size = 0) -> (Logbook, Int, Puzzle) {
+  others = Kind.all.filter(kind => kind != knob.kind)
+  book = Logbook {
+    jobs: List.filled_by(4 * (wins + 1) + Int(channel), i => {
+      kind = if i < wins { knob.kind } else { others[i % 3] }
+      Job { kind, size: 30, was_noticed: true, was_seamless: true }
+    }),
+  }
+
+  var seed = Int(channel) * 100 + Int(knob) * 20
+  loop {
+    puzzle = next_puzzle(book, seed)
+    if puzzle.fault.knob == knob { return (book, seed, puzzle) }
+    seed += 1
+  }
+}
+
+pub fn witnesses_at(puzzle: Puzzle, seconds: F64) -> Int {
+  witnesses(puzzle.placement(), seconds).size
+}
 
 // For someone who prefers stillness, the film waits on its first picture.
 pub fn open_shop(
