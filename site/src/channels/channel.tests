@@ -1,5 +1,6 @@
+import /site/src/rules/fixtures { is_ring }
 import /site/src/rules/geometry { Point }
-import /site/src/rules/shape { Shape, color_at }
+import /site/src/rules/shape { color_at }
 
 test "a channel keeps the same shapes and corners all through its film" {
   channel = each(Channel.all)
@@ -32,8 +33,6 @@ test "a film repeats every 24 seconds, and a late set starts on its end" {
 
   expect channel.picture(23.25) != channel.picture(23.0)
 }
-
-fn is_ring(shape: Shape) -> Bool { shape.outline.size == 194 }
 
 // A cut has its own shape on both sides, or else the two halves of one ring.
 test "in every film, just the edges that cut through a ring are marked as cuts" {

@@ -1,6 +1,6 @@
 import /site/src/channels/channel { Channel }
 import ./fault { Fault, Kind, sizes }
-import ./heap { Television }
+import ./fixtures { is_ring, polygon, rim_corners, row, slab }
 import ./placement { Placement }
 import ./logbook { Logbook }
 import ./playhead { Playhead }
@@ -19,22 +19,6 @@ expect chalked(123) == [5, 9, 11, 12]
 
 // The wave to Set 8 is so level that a shift sideways leaves it true at the screen's edge.
 expect chalked(21) == [6, 10, 11]
-
-// Their screens run from 20 to 180 px across, 220 to 380 and 420 to 580, and from 20 to 161 down.
-const row = List.filled_by(3, i => {
-  Television {
-    cabinet: Rect { left: F64(i) * 200.0, top: 0, width: 200, height: 200 },
-    model: :monitor,
-  }
-})
-
-fn polygon(color: Int, corners: [(F64, F64)]) -> Shape {
-  Shape { color, outline: corners.map(((x, y)) => Point(x, y)) }
-}
-
-fn slab(color: Int, left: F64, right: F64, top: F64) -> Shape {
-  polygon(color, [(left, top), (right, top), (right, 300), (left, 300)])
-}
 
 // The middle set's lines, in a picture that's rising.
 fn lines_of(picture: List<Shape>) -> List<ChalkLine> {
@@ -244,11 +228,11 @@ test "every paused picture has two lines, and the fault really breaks each one's
   }
 }
 
-// A ring has 97 corners round its outside, and then as many round its inside.
+// A ring is crossed where its outside ends and its inside begins, and where its outline closes.
 fn crosses_a_ring(picture: [Shape], line: ChalkLine) -> Bool {
   for shape in picture {
-    if shape.outline.size != 194 { continue }
-    for (outside, inside) in [(0, 193), (96, 97)] {
+    if not is_ring(shape) { continue }
+    for (outside, inside) in [(0, 2 * rim_corners - 1), (rim_corners - 1, rim_corners)] {
       (from, to) = (shape.outline[outside], shape.outline[inside])
       for i in 1..line.points.size {
         (a, b) = (line.points[i - 1], line.points[i])

@@ -1,25 +1,13 @@
 import random
 import /site/src/channels/channel { Channel }
 import ./fault { Fault, Knob }
+import ./fixtures { row, set_at, slab }
 import ./geometry { Point, Rect, window_height, window_width }
 import ./heap { Television }
 import ./link { blink }
 import ./shape { Shape }
 
-fn set_at(left: F64) -> Television {
-  Television { cabinet: Rect { left, top: 0, width: 200, height: 200 }, model: :monitor }
-}
-
 fn slight(knob: Knob) -> Fault { Fault { knob, clicks: -2, step: 2 } }
-
-const row = [set_at(0), set_at(200), set_at(400)]
-
-fn slab(color: Int, left: F64, right: F64, top: F64) -> Shape {
-  Shape {
-    color,
-    outline: [Point(left, top), Point(right, top), Point(right, 300), Point(left, 300)],
-  }
-}
 
 // Pictures that are drawn by hand, to stand in for a film's.
 data Scene { now: List<Shape>, soon: List<Shape>, late: List<Shape>? = none }
@@ -34,22 +22,28 @@ fn Scene.witnesses(self, sets: [Television], suspect: Int, fault: Fault) -> Set<
   @glimpse(sets, suspect, fault).witnesses()
 }
 
-// A white horizon that rises by 50 pixels a second, from the left edge to `right`.
-fn rising_horizon(right: F64 = 650.0, in_front: List<Shape> = []) -> Scene {
+// A horizon from the row's left end to `right`, which rises by `speed` pixels a second.
+fn horizon(
+  top: F64 = 100.0,
+  right: F64 = 650.0,
+  speed: F64 = 50.0,
+  color: Int = 0xffffff,
+  in_front: List<Shape> = [],
+) -> Scene {
   Scene {
-    now: [slab(0xffffff, -50, right, 100)] + in_front,
-    soon: [slab(0xffffff, -50, right, 99)] + in_front,
+    now: [slab(color, -50, right, top)] + in_front,
+    soon: [slab(color, -50, right, top - speed * blink)] + in_front,
   }
 }
 
 test "a moving outline joins a set to each neighbor that it reaches" {
-  expect rising_horizon().witnesses(row, 1, slight(:vertical)) == Set.of([0, 2])
-  expect rising_horizon().witnesses(row, 0, slight(:vertical)) == Set.of([1])
-  expect rising_horizon(right: 390).witnesses(row, 1, slight(:vertical)) == Set.of([0])
+  expect horizon().witnesses(row, 1, slight(:vertical)) == Set.of([0, 2])
+  expect horizon().witnesses(row, 0, slight(:vertical)) == Set.of([1])
+  expect horizon(right: 390).witnesses(row, 1, slight(:vertical)) == Set.of([0])
 }
 
 test "a link says where an outline leaves the suspect's screen, and where it meets a neighbor's" {
-  links = rising_horizon().glimpse(row, 1, slight(:vertical)).links()
+  links = horizon().glimpse(row, 1, slight(:vertical)).links()
   expect links.map(link => (link.witness(), link.here.screen, link.shape)) == [(0, 1, 0), (2, 1, 0)]
 
   // The horizon is the outline's first edge, and an outline is looked at every 6 px.
@@ -75,22 +69,20 @@ test "an outline that stands still, or slides along itself, is no evidence" {
 }
 
 test "an outline that's covered on either screen is no evidence" {
-  expect rising_horizon(in_front: [slab(0xff0000, 400, 650, -50)])
-      .witnesses(row, 1, slight(:vertical))
+  expect horizon(in_front: [slab(0xff0000, 400, 650, -50)]).witnesses(row, 1, slight(:vertical))
     == Set.of([0])
-  expect rising_horizon(in_front: [slab(0xff0000, 200, 400, -50)])
+  expect horizon(in_front: [slab(0xff0000, 200, 400, -50)])
     .witnesses(row, 1, slight(:vertical))
     .is_empty()
 }
 
 test "a covered outline is no evidence, even where its cover has an edge in the same place" {
   cover = [slab(0x000080, 400, 650, -50), slab(0xffff00, 400, 650, 100)]
-  expect rising_horizon(in_front: cover).witnesses(row, 1, slight(:vertical)) == Set.of([0])
+  expect horizon(in_front: cover).witnesses(row, 1, slight(:vertical)) == Set.of([0])
 }
 
 test "an outline that's too faint is no evidence" {
-  scene = Scene { now: [slab(0x0a0a0a, -50, 650, 100)], soon: [slab(0x0a0a0a, -50, 650, 99)] }
-  expect scene.witnesses(row, 1, slight(:vertical)).is_empty()
+  expect horizon(color: 0x0a0a0a).witnesses(row, 1, slight(:vertical)).is_empty()
 }
 
 // A still slab across the whole row, whose edge is within half a pixel of the horizon.
@@ -120,20 +112,15 @@ test "no still edges, in front or behind, make evidence of an outline that can't
 }
 
 test "a horizon shows up a tilt or a delay, but not a sideways shift" {
-  expect rising_horizon().witnesses(row, 1, slight(:tilt)).size == 2
-  late = Scene { ..rising_horizon(), late: [slab(0xffffff, -50, 650, 105)] }
+  expect horizon().witnesses(row, 1, slight(:tilt)).size == 2
+  late = Scene { ..horizon(), late: [slab(0xffffff, -50, 650, 105)] }
   expect late.witnesses(row, 1, slight(:timing)).size == 2
-  expect rising_horizon().witnesses(row, 1, slight(:horizontal)).is_empty()
+  expect horizon().witnesses(row, 1, slight(:horizontal)).is_empty()
 }
 
 test "a set that stands apart is no witness" {
   apart = [set_at(0), set_at(200), set_at(440)]
-  expect rising_horizon().witnesses(apart, 1, slight(:vertical)) == Set.of([0])
-}
-
-// A horizon across the whole row, which rises by `speed` pixels a second.
-fn horizon(top: F64 = 100.0, speed: F64 = 50.0, color: Int = 0xffffff) -> Scene {
-  Scene { now: [slab(color, -50, 650, top)], soon: [slab(color, -50, 650, top - speed * blink)] }
+  expect horizon().witnesses(apart, 1, slight(:vertical)) == Set.of([0])
 }
 
 test "an outline has to move 4 px a second, either way, with 18 levels between its sides" {
@@ -188,23 +175,13 @@ test "a zoom shows only in an outline that passes well clear of the screen's cen
 }
 
 test "a zoom is about the suspect's own center, and not its neighbor's" {
-  lower = Television {
-    ..set_at(200),
-    cabinet: Rect { left: 200, top: 50, width: 200, height: 200 },
-  }
-
+  lower = set_at(200, top: 50)
   expect horizon(top: 95).witnesses([set_at(0), lower], 0, slight(:zoom)).is_empty()
   expect horizon(top: 95).witnesses([set_at(0), lower], 1, slight(:zoom)) == Set.of([0])
 }
 
 test "an upright edge joins a set to those above and below, and shows only a sideways shift" {
-  column = List.filled_by(3, i => {
-    Television {
-      cabinet: Rect { left: 0, top: F64(i) * 200.0, width: 200, height: 200 },
-      model: :monitor,
-    }
-  })
-
+  column = [set_at(0), set_at(0, top: 200), set_at(0, top: 400)]
   outline = [Point(100, -50), Point(100, 650), Point(300, 650), Point(300, -50)]
   scene = Scene {
     now: [Shape { color: 0xffffff, outline }],

@@ -1,3 +1,4 @@
+import ./fixtures { set_at }
 import ./geometry { Point, window_height }
 
 fn heap_from(seed: Int) -> List<Television> {
@@ -36,25 +37,21 @@ test "every screen is large enough to watch, inside a thick frame" (seed: Int) {
   }
 }
 
-fn set_at(left: Int, top: Int) -> Television {
-  Television { cabinet: rect(left, top, 200, 200), model: :monitor }
-}
-
 test "neighbors share a side, and not just a corner" {
-  set = set_at(0, 0)
-  expect are_neighbors(set, set_at(200, 0)) and are_neighbors(set, set_at(-150, -200))
-  expect are_neighbors(set, set_at(216, 100))
-  expect not are_neighbors(set, set_at(230, 0))
-  expect not are_neighbors(set, set_at(200, 190))
+  set = set_at(0)
+  expect are_neighbors(set, set_at(200)) and are_neighbors(set, set_at(-150, top: -200))
+  expect are_neighbors(set, set_at(216, top: 100))
+  expect not are_neighbors(set, set_at(230))
+  expect not are_neighbors(set, set_at(200, top: 190))
   expect not are_neighbors(set, set)
 }
 
 test "neighbors face each other for at least 40 px, across at most 24, whichever is asked about" {
-  set = set_at(0, 0)
+  set = set_at(0)
   for (left, top, borders) in [
     (200, 160, true), (200, 161, false), (0, 224, true), (0, 225, false),
   ] {
-    other = set_at(left, top)
+    other = set_at(F64(left), top: F64(top))
     expect are_neighbors(set, other) == borders and are_neighbors(other, set) == borders
   }
 }

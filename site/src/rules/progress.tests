@@ -1,14 +1,7 @@
 import json
+import ./fixtures { after }
 import ./logbook { Job }
 import ./round { Work }
-
-const spotted = Job { kind: :tilt, size: 8, was_noticed: true, was_seamless: true }
-
-fn after(jobs: Size, moves: [Move]) -> Progress {
-  var progress = Progress(Logbook { jobs: List.filled(jobs, spotted) }, 9)
-  for move in moves { progress.make(move, 9) }
-  progress
-}
 
 test "a job is in the logbook once, from its melt on" {
   line = Job { kind: :position, size: 30, was_noticed: true, was_seamless: true }
@@ -79,7 +72,7 @@ type Steps = List<(Bool, Step)> where it.size <= 40
 
 fn move_for(step: Step, seen: Progress) -> Move? {
   match step {
-    :pick(after) => :pick((seen.round.puzzle.culprit + Int(after)) % 13)
+    :pick(further) => :pick((seen.round.puzzle.culprit + Int(further)) % 13)
     :make(:turn(knob, clicks)) => :turn(knob, clicks % 20)
     :make(move) => move
     :finish_stage => match seen.round.phase {

@@ -1,13 +1,7 @@
-import ./logbook { Logbook }
-
-fn progress_after(moves: [Move]) -> Progress {
-  var progress = Progress(Logbook {}, 9)
-  for move in moves { progress.make(move, 9) }
-  progress
-}
+import ./fixtures { after }
 
 test "chalk can't be switched on for a job until it's melted, or brought back from practice" {
-  progress = progress_after(each(List<Move>(), [:pick(0)], [:pick(12)]))
+  progress = after(0, each(List<Move>(), [:pick(0)], [:pick(12)]))
   var tab = Tab(progress)
   tab.switch_chalk(true)
   expect tab.chalk_lines(0.0).is_empty() and tab.progress == progress
@@ -21,7 +15,7 @@ test "chalk can't be switched on for a job until it's melted, or brought back fr
 }
 
 test "chalk stays where it is as the knobs turn, and through the melt" {
-  var tab = Tab(progress_after([]))
+  var tab = Tab(after(0, []))
   tab.deal_practice(Choices { kind: :timing }, 9)
   tab.switch_chalk(true)
   lines = tab.chalk_lines(5.0)
@@ -32,7 +26,7 @@ test "chalk stays where it is as the knobs turn, and through the melt" {
 }
 
 test "no move in practice reaches the job in hand" {
-  progress = progress_after([:give_up, :melt])
+  progress = after(0, [:give_up, :melt])
   var tab = Tab(progress)
   tab.deal_practice(Choices {}, 9)
   for move in [Move.pick(0), :give_up, :ask_for_hint, :melt, :close_shop, :next_job] {
