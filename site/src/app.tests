@@ -1,6 +1,6 @@
 import test_tabs { css, wait }
-import ./helpers { first_puzzle, heading, knobs, open_shop, progress, repair, set_label }
-import ./rules/logbook { Job, Logbook }
+import ./helpers { first_puzzle, heading, knobs, lamps, open_shop, progress, repair, set_label }
+import ./rules/fixtures { eleven_jobs }
 
 with test_tabs
 
@@ -63,7 +63,7 @@ test "a double click on Melt doesn't skip the verdict, however long that is" {
   tab.click("Show me which")
   for label in ["Horizontal", "Zoom", "Tilt", "Timing"] { tab.click("Turn {label} up") }
   tab.double_click("Melt the frames")
-  expect heading(tab) == "There's still a seam" and tab.count(css(".lamps [role=img]")) == 1
+  expect heading(tab) == "There's still a seam" and lamps(tab) == 1
 }
 
 test "random clicks and reloads never break the page" {
@@ -74,8 +74,7 @@ test "random clicks and reloads never break the page" {
 test "on short and narrow screens, each stage of a job opens with its heading in sight" {
   set_time_limit(120s)
   (width, height) = each((320, 568), (568, 320), (667, 375), (1280, 500))
-  job = Job { kind: :tilt, size: 8, was_noticed: true, was_seamless: true }
-  tab = open_shop(book: Logbook { jobs: List.filled(11, job) })
+  tab = open_shop(book: eleven_jobs)
   tab.resize(width, height)
   for step in ["Show me which", "Melt the frames", "Close the shop", "Open up tomorrow"] {
     tab.click(step)

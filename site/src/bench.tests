@@ -1,5 +1,7 @@
 import test_tabs { BrowserTab, css, wait }
-import ./helpers { chalk_words, click_all, film_time, heading, open_shop, switches }
+import ./helpers {
+  chalk_words, click_all, film_time, heading, open_shop, progress, stored_text, switches,
+}
 
 with test_tabs
 
@@ -15,11 +17,11 @@ test "a job's switches come after its melt, change no score, and are off after a
   }
 
   expect switches(tab) == both_off and chalk_words(tab) == ""
-  saved = tab.stored(:local, "logbook")
+  saved = stored_text(tab)
   for label in both_off { tab.press_in(label, "space") }
   expect switches(tab) == both_on and chalk_words(tab) == "Follow the chalk to Sets 7, 11 and 12."
   expect tab.texts(css(".scorecard td"))[..3] == ["Position", "30 px", "1 of 1"]
-  expect tab.stored(:local, "logbook") == saved
+  expect stored_text(tab) == saved
 
   tab.click("Play")
   wait(12s)
@@ -33,21 +35,21 @@ test "a job's switches come after its melt, change no score, and are off after a
 test "the switches belong to one tab, and are off for a puzzle that another tab deals" {
   set_time_limit(120s)
   first = open_shop()
-  for step in ["Set 13", "Melt the frames"] + both_off { first.click(step) }
+  click_all(first, ["Set 13", "Melt the frames"] + both_off)
   second = open_shop()
   expect switches(second) == both_off and switches(first) == both_on
 
   second.click("Next job")
-  expect first.texts(css(".progress")) == ["Day 1, job 2 of 12"] and switches(first).is_empty()
-  for step in ["Show me which", "Melt the frames"] { second.click(step) }
+  expect progress(first) == "Day 1, job 2 of 12" and switches(first).is_empty()
+  click_all(second, ["Show me which", "Melt the frames"])
   expect switches(first) == both_off
 }
 
 test "starting over switches the chalk off, even though it deals the very same job" {
   set_time_limit(120s)
   tab = open_shop()
-  for step in ["Set 13", "Melt the frames"] + both_off { tab.click(step) }
-  for step in ["Start over", "Wipe it", "Set 13", "Melt the frames"] { tab.click(step) }
+  click_all(tab, ["Set 13", "Melt the frames"] + both_off)
+  click_all(tab, ["Start over", "Wipe it", "Set 13", "Melt the frames"])
   expect switches(tab) == both_off
 }
 

@@ -4,9 +4,10 @@ import json
 import random
 import test_tabs { BrowserTab, css }
 import ./helpers {
-  click_all, first_puzzle, has_heap_of, heading, knobs, lamps, open_shop, progress, set_label,
-  stored_text, usual_seed,
+  click_all, first_puzzle, has_heap_of, heading, knobs, lamps, open_shop, open_with_full_storage,
+  progress, set_label, stored_text, usual_seed,
 }
+import ./rules/fixtures { eleven_jobs }
 import ./rules/logbook { Logbook }
 import ./rules/puzzle { Puzzle, next_puzzle }
 import ./rules/saved
@@ -170,11 +171,8 @@ test "starting over drops the job in hand too" {
 
 test "where the browser can't save, the game still plays" {
   set_time_limit(120s)
-  tab = open_shop()
-  tab.store(:local, "logbook", none, is_heard: false)
-  tab.set_storage_full(true)
-  tab.reload()
-  click_all(tab, ["Dismiss", "Set 13", "Turn Vertical down", "Melt the frames", "Next job"])
+  tab = open_with_full_storage()
+  click_all(tab, ["Set 13", "Turn Vertical down", "Melt the frames", "Next job"])
   tab.click("Show me which")
   expect progress(tab) == "Day 1, job 2 of 12" and heading(tab) == "It's the marked set"
   expect position(tab) == ["30 px", "1 of 1"] and stored_text(tab) == ""
@@ -231,11 +229,9 @@ fn sight(tab: BrowserTab) -> (Text, Text?) {
 test "a job that's played across tabs and reloads goes just as it does in one tab that stays open" {
   set_time_limit(300s)
   seed = each(0..4)
-  line = Job { kind: :tilt, size: 8, was_noticed: true, was_seamless: true }
-  eleven = Logbook { jobs: List.filled(11, line) }
-  alone = open_shop(book: eleven, browser: "another")
-  tabs = [open_shop(book: eleven), open_shop()]
-  for i, label in draw_presses(seed, next_puzzle(eleven, usual_seed)) {
+  alone = open_shop(book: eleven_jobs, browser: "another")
+  tabs = [open_shop(book: eleven_jobs), open_shop()]
+  for i, label in draw_presses(seed, next_puzzle(eleven_jobs, usual_seed)) {
     alone.click(label)
     tabs[i % 2].click(label)
     if (i + seed) % 3 == 0 { tabs[i % 2].reload() }
@@ -257,11 +253,8 @@ test "what's saved is just the logbook's lines, the job's seed and what was done
 
 test "a tab that couldn't save does so again once there's room, with the moves that it had made" {
   set_time_limit(120s)
-  tab = open_shop()
-  tab.store(:local, "logbook", none, is_heard: false)
-  tab.set_storage_full(true)
-  tab.reload()
-  click_all(tab, ["Dismiss", "Set 13"])
+  tab = open_with_full_storage()
+  tab.click("Set 13")
   expect tab.stored_keys(:local).is_empty()
   tab.set_storage_full(false)
   tab.click("Turn Vertical down")

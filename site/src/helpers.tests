@@ -49,6 +49,16 @@ pub fn open_shop(
   tab
 }
 
+// Opens the page with nothing saved and no room to save, and dismisses the warning about that.
+pub fn open_with_full_storage() -> BrowserTab {
+  tab = open_shop()
+  tab.store(:local, "logbook", none, is_heard: false)
+  tab.set_storage_full(true)
+  tab.reload()
+  tab.click("Dismiss")
+  tab
+}
+
 // The label of the faulty set, or of one that comes `after` it.
 pub fn set_label(puzzle: Puzzle, after: Int = 0) -> Text {
   "Set {(puzzle.culprit + after) % puzzle.sets.size + 1}"
@@ -80,6 +90,8 @@ pub fn step_on(tab: BrowserTab, times: Int) {
 pub fn progress(tab: BrowserTab) -> Text { tab.texts(css(".progress")).join("") }
 
 pub fn knobs(tab: BrowserTab) -> Text { tab.texts(css(".dial text")).join(" ") }
+
+pub fn lit_knobs(tab: BrowserTab) -> List<Text> { tab.texts(css(".lit .name")) }
 
 pub fn lamps(tab: BrowserTab) -> Int { tab.count(css(".lamps [role=img]")) }
 

@@ -1,17 +1,13 @@
 import test_tabs { BrowserTab, css, wait }
 import ./helpers {
-  chalk_words, click_all, first_puzzle, has_heap_of, heading, knobs, lamps, open_shop, progress,
-  repair, set_label, stored_text, switches, usual_seed,
+  chalk_words, click_all, first_puzzle, has_heap_of, heading, knobs, lamps, lit_knobs, open_shop,
+  open_with_full_storage, progress, repair, set_label, stored_text, switches, usual_seed,
 }
-import ./rules/logbook { Job, Logbook }
+import ./rules/fixtures { eleven_jobs }
 import ./rules/practice { practice_puzzle }
 import ./rules/puzzle { Puzzle }
 
 with test_tabs
-
-const eleven = Logbook {
-  jobs: List.filled(11, Job { kind: :tilt, size: 8, was_noticed: true, was_seamless: true }),
-}
 
 fn dealt(number: Int, choices: Choices = Choices {}) -> Puzzle {
   practice_puzzle(choices, usual_seed, number)
@@ -38,7 +34,7 @@ test "practice deals just the sort of puzzle that's chosen, at any stage" {
   tab.click("Chalk the lines")
   expect heading(tab) == "It's the marked set" and chalk_words(tab).contains(" and ")
   tab.click("Hint")
-  expect tab.texts(css(".lit .name")) == ["Timing"]
+  expect lit_knobs(tab) == ["Timing"]
   click_all(tab, ["Melt the frames", "Put the frames back"])
   expect tab.texts(css(".reading > *"))[..2] == ["As found", "300 ms late"]
   expect switches(tab) == ["Put the frames back*", "Chalk the lines*"]
@@ -102,7 +98,7 @@ test "an address's seed repeats its practice puzzles after a reload, which retur
 
 test "another tab doesn't disturb practice, and the shop is then as that tab left it" {
   set_time_limit(120s)
-  (first, second) = (open_shop(book: eleven), open_shop())
+  (first, second) = (open_shop(book: eleven_jobs), open_shop())
   click_all(first, ["Practice", "Show me which", "Turn Zoom up", "Turn Zoom up", "Chalk the lines"])
   before = first.screen()
   click_all(second, ["Show me which", "Melt the frames", "Close the shop"])
@@ -117,7 +113,7 @@ test "another tab doesn't disturb practice, and the shop is then as that tab lef
 
 test "practice is offered at every stage of a job, which is then just as it was left" {
   set_time_limit(120s)
-  tab = open_shop(book: eleven)
+  tab = open_shop(book: eleven_jobs)
   for step in ["Mute", "Show me which", "Hint", "Melt the frames", "Close the shop"] {
     tab.click(step)
     (screen, saved) = (tab.screen(), stored_text(tab))
@@ -177,11 +173,8 @@ test "on a phone or a laptop, the picture, the knobs and the chalk switch are in
 
 test "where the browser can't save, the job in hand still outlasts practice" {
   set_time_limit(120s)
-  tab = open_shop()
-  tab.store(:local, "logbook", none, is_heard: false)
-  tab.set_storage_full(true)
-  tab.reload()
-  click_all(tab, ["Dismiss", "Set 13", "Turn Vertical down", "Practice", "Show me which"])
+  tab = open_with_full_storage()
+  click_all(tab, ["Set 13", "Turn Vertical down", "Practice", "Show me which"])
   click_all(tab, ["Turn Zoom up", "Back to the shop"])
   expect heading(tab) == "Well spotted!" and knobs(tab) == "0 -1 0 0 0"
 }
@@ -204,7 +197,7 @@ test "with no seed in the address, practice deals new heaps after a reload" {
 
 test "on a phone that's held sideways, the certificate's Practice isn't hidden once it has the focus" {
   set_time_limit(120s)
-  tab = open_shop(book: eleven)
+  tab = open_shop(book: eleven_jobs)
   tab.resize(667, 375)
   click_all(tab, ["Show me which", "Melt the frames", "Close the shop"])
   tab.press("shift+tab")
@@ -212,8 +205,6 @@ test "on a phone that's held sideways, the certificate's Practice isn't hidden o
   (practice, tomorrow) = (tab.bounding_box("Practice"), tab.bounding_box("Open up tomorrow"))
   expect tab.is_focused("Practice") and 0.0 <= practice.y <= tomorrow.y - practice.height
 }
-
-fn lit_knobs(tab: BrowserTab) -> List<Text> { tab.texts(css(".lit .name")) }
 
 test "a hint in practice outlasts All to 0, but reaches neither the next puzzle nor the job" {
   set_time_limit(120s)

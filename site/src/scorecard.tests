@@ -1,13 +1,15 @@
 import json
 import test_tabs { BrowserTab, css, role, wait }
-import ./helpers { first_puzzle, heading, open_shop, repair, set_label, usual_seed }
+import ./helpers {
+  click_all, first_puzzle, heading, lamps, open_shop, progress, repair, set_label, stored_text,
+  usual_seed,
+}
+import ./rules/fixtures { eleven_jobs, spotless_book }
 import ./rules/puzzle { next_puzzle }
 
 with test_tabs
 
 fn smallest(tab: BrowserTab) -> Text { tab.texts(css(".scorecard .gauge")).join(", ") }
-
-fn progress(tab: BrowserTab) -> Text { tab.texts(css(".progress")).join("") }
 
 const blank = "none yet, none yet, none yet, none yet"
 
@@ -77,7 +79,7 @@ test "each job is saved once, as it went, and the next is dealt from the logbook
     tab.click("Melt the frames")
     (kind, size) = (puzzle.fault.knob.kind, puzzle.fault.size())
     book.jobs.push(Job { kind, size, was_noticed, was_seamless })
-    expect json.try_decode<Logbook>(tab.stored(:local, "logbook") else "") == some(book)
+    expect json.try_decode<Logbook>(stored_text(tab)) == some(book)
     tab.click("Next job")
   }
 
@@ -98,7 +100,7 @@ test "a logbook that can't be read starts a blank scorecard, and isn't thrown aw
 }
 
 test "the twelfth job ends a day, whose certificate counts only that day's jobs" {
-  yesterday = List.filled(12, Job { kind: :tilt, size: 8, was_noticed: true, was_seamless: true })
+  yesterday = spotless_book(12).jobs
   spotted = List.filled(4, Job { kind: :timing, size: 16, was_noticed: true, was_seamless: false })
   missed = List.filled(7, Job { kind: :timing, size: 4, was_noticed: false, was_seamless: true })
   tab = open_shop()
@@ -120,9 +122,9 @@ test "the twelfth job ends a day, whose certificate counts only that day's jobs"
 test "two tabs share the logbook, and one carries on after the other wipes it" {
   set_time_limit(120s)
   (first, second) = (open_shop(), open_shop())
-  for step in ["Show me which", "Melt the frames", "Next job"] { first.click(step) }
-  for step in ["Show me which", "Melt the frames"] { second.click(step) }
-  expect first.count(css(".lamps [role=img]")) == 2
+  click_all(first, ["Show me which", "Melt the frames", "Next job"])
+  click_all(second, ["Show me which", "Melt the frames"])
+  expect lamps(first) == 2
   second.click("Start over")
   second.click("Wipe it")
   first.click("Set 13")
@@ -131,9 +133,8 @@ test "two tabs share the logbook, and one carries on after the other wipes it" {
 
 test "a certificate is open in every tab, until one of them starts on the next day" {
   set_time_limit(120s)
-  jobs = List.filled(11, Job { kind: :tilt, size: 8, was_noticed: true, was_seamless: true })
-  (first, second) = (open_shop(book: Logbook { jobs }), open_shop())
-  for step in ["Show me which", "Melt the frames", "Close the shop"] { first.click(step) }
+  (first, second) = (open_shop(book: eleven_jobs), open_shop())
+  click_all(first, ["Show me which", "Melt the frames", "Close the shop"])
   expect second.texts(css(".certificate p"))
     == ["Today you spotted 11 of 12 faults at the first pick, and made 11 seamless repairs."]
   second.press("escape")
@@ -153,12 +154,12 @@ fn book_of(size: Size) -> Logbook {
 test "a logbook that another tab saves with no job in hand gets its next job, on the right day" {
   set_time_limit(120s)
   tab = open_shop(book: book_of(11))
-  for step in ["Show me which", "Melt the frames", "Close the shop"] { tab.click(step) }
+  click_all(tab, ["Show me which", "Melt the frames", "Close the shop"])
   expect tab.count(css(".certificate .noticed")) == 11
   for size in reverse 0..=25 {
     tab.store(:local, "logbook", json.encode(book_of(size)))
     expect progress(tab) == "Day {size / 12 + 1}, job {size % 12 + 1} of 12"
-    expect tab.count(css(".lamps [role=img]")) == size % 12
+    expect lamps(tab) == size % 12
     expect tab.count(css(".lamps .noticed")) == (if size < 12 { size } else { 0 })
     expect heading(tab) == "Which set is wrong?" and tab.count(css(".certificate")) == 0
   }
@@ -192,7 +193,7 @@ test "on every screen, Tab reaches each tip that a mouse could" {
 test "on a phone that's held sideways, the certificate opens with its rank in sight" {
   tab = open_shop(book: book_of(11))
   tab.resize(667, 375)
-  for step in ["Show me which", "Melt the frames", "Close the shop"] { tab.click(step) }
+  click_all(tab, ["Show me which", "Melt the frames", "Close the shop"])
   wait(1s)
   expect tab.bounding_box(css(".certificate h2")).y >= tab.bounding_box(css("dialog")).y
 }

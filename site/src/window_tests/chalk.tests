@@ -1,7 +1,9 @@
 // The chalk is painted on its outlines, and only where it's been switched on.
 import test_tabs { css, wait }
 import /site/src/channels/channel { Channel }
-import /site/src/helpers { chalk_words, first_puzzle, open_shop, repair, switches, witnesses_at }
+import /site/src/helpers {
+  chalk_words, click_all, first_puzzle, open_shop, repair, switches, witnesses_at,
+}
 import /site/src/rules/fault { Kind }
 import /site/src/rules/geometry { Point }
 import /site/src/rules/logbook { Job, Logbook }
@@ -44,7 +46,7 @@ test "chalk lies on a repaired picture's outlines, and stays put when the fault 
   sharpen(tab)
   tab.click("Show me which")
   for _ in 0..3 { tab.click("Turn Horizontal down") }
-  for step in ["Melt the frames", "Chalk the lines"] { tab.click(step) }
+  click_all(tab, ["Melt the frames", "Chalk the lines"])
   expect puzzle.culprit == 8 and chalk_words(tab) == "Follow the chalk to Sets 6, 10 and 11."
   expect lines_drawn(tab, puzzle, puzzle.opening) == 3
   expect outlines_shown(tab, puzzle, Point(0, 0)) == 3
@@ -92,7 +94,7 @@ test "the chalk from practice doesn't follow the player back to a job that isn't
   (tab, job) = (open_shop(), first_puzzle())
   puzzle = practice_puzzle(Choices {}, 9, 0)
   sharpen(tab)
-  for step in ["Set 13", "Practice", "Chalk the lines"] { tab.click(step) }
+  click_all(tab, ["Set 13", "Practice", "Chalk the lines"])
   expect lines_drawn(tab, puzzle, puzzle.opening) >= 2
   tab.click("Back to the shop")
   expect lines_drawn(tab, job, job.opening) == 0 and lines_drawn(tab, puzzle, puzzle.opening) == 0

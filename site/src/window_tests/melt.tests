@@ -1,6 +1,6 @@
 // The frames melt, stay melted, and are whole again for a new puzzle.
 import test_tabs { css, wait }
-import /site/src/helpers { first_puzzle, heading, open_shop, repair, set_label }
+import /site/src/helpers { click_all, first_puzzle, heading, open_shop, repair, set_label }
 import /site/src/rules/geometry { Point }
 import /site/src/rules/logbook { Logbook }
 import /site/src/rules/practice { Choices, practice_puzzle }
@@ -55,7 +55,7 @@ test "the film moves until it's paused, and the frames melt even then" {
 test "midway through the melt, no dark line is left where cabinets met" {
   set_time_limit(120s)
   (tab, puzzle) = (open_shop(is_still: false), first_puzzle())
-  for step in ["Pause", set_label(puzzle)] { tab.click(step) }
+  click_all(tab, ["Pause", set_label(puzzle)])
   repair(tab, puzzle)
   tab.click("Melt the frames")
   wait(2s)
@@ -95,10 +95,10 @@ test "a paused tab that follows another to a new job shows its frames, and its f
 
   // Starting over deals the same puzzle again.
   framed = some_pixels(tab)
-  for step in ["Show me which", "Melt the frames"] { other.click(step) }
+  click_all(other, ["Show me which", "Melt the frames"])
   wait(500ms)
   expect some_pixels(tab) != framed
-  for step in ["Start over", "Wipe it"] { other.click(step) }
+  click_all(other, ["Start over", "Wipe it"])
   wait(500ms)
   expect some_pixels(tab) == framed
 }
@@ -107,15 +107,15 @@ test "each room's film starts at its opening picture, with no chalk, and a melte
   set_time_limit(180s)
   (tab, job) = (open_shop(is_still: false, seed: 408), next_puzzle(Logbook {}, 408))
   puzzle = practice_puzzle(Choices {}, 408, 0)
-  for step in ["Show me which", "Melt the frames", "Chalk the lines"] { tab.click(step) }
+  click_all(tab, ["Show me which", "Melt the frames", "Chalk the lines"])
   wait(1s)
-  for step in ["Pause", "Practice"] { tab.click(step) }
+  click_all(tab, ["Pause", "Practice"])
   wait(500ms)
   expect_just_the_culprit_is_out(tab, puzzle, puzzle.opening)
 
-  for step in ["Chalk the lines", "Play"] { tab.click(step) }
+  click_all(tab, ["Chalk the lines", "Play"])
   wait(2s)
-  for step in ["Pause", "Back to the shop"] { tab.click(step) }
+  click_all(tab, ["Pause", "Back to the shop"])
   wait(500ms)
   returned = some_pixels(tab)
   expect tab.is_visible("Play") and are_painted(tab, telltales(job, job.culprit, job.opening), true)
