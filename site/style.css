@@ -6,52 +6,22 @@
   --font-heading: Georgia, "Times New Roman", serif;
   --amber: #ffc857;
   --mint: #7fe3b5;
-  --coral: #ff8d78;
   --cream: #f6ecd6;
+  --night: #0b0f1b;
+
+  /* Muted text: the first is for sentences, and the second for captions. */
+  --mist: #bcc4d6;
+  --slate: #a9b2c7;
 }
 
 html,
 body {
-  background: #0b0f1b;
+  background: var(--night);
 }
 
-/* The window is as large as the screen's height allows, with the bench beside it. */
-main {
-  --background: #0b0f1b;
-
-  display: grid;
-  grid-template:
-    "window title" auto
-    "window bench" auto
-    "window scores" 1fr
-    / minmax(0, max(26rem, (100dvh - 2rem) * 1.2)) 22rem;
-  gap: 0.75rem 1.5rem;
-  align-content: start;
-  align-items: start;
-  justify-content: center;
-  padding: 1rem;
-  background: none;
-}
-
-.stage {
-  grid-area: window;
-}
-
-.scorecard,
-.choices {
-  grid-area: scores;
-}
-
-.controls {
-  display: grid;
-  grid-area: bench;
-  grid-template-columns: minmax(0, 1fr);
-  gap: 0.5rem;
-}
-
+/* The title, and the buttons beside it. */
 main > header {
   display: flex;
-  grid-area: title;
   gap: 0;
   align-items: end;
 }
@@ -62,7 +32,23 @@ main > header > .small {
   white-space: normal;
 }
 
-/* Only large text makes a window this few rems wide. The views make room at the same width. */
+h1 {
+  flex: 1;
+  margin: 0;
+  color: var(--cream);
+  font-size: 1.35rem;
+  line-height: 1.05;
+}
+
+h1 small {
+  display: block;
+  color: var(--amber);
+  font-size: 0.55em;
+  font-style: italic;
+}
+
+/* Only large text makes a window this few rems wide, so the buttons go under the title. The sheets
+   in src/ make room for it at the same width. */
 @media (width < 20rem) {
   main > header {
     flex-wrap: wrap;
@@ -88,25 +74,52 @@ main dialog {
   }
 }
 
-h1 {
-  flex: 1;
-  margin: 0;
-  color: var(--cream);
-  font-size: 1.35rem;
-  line-height: 1.05;
-}
-
-h1 small {
-  display: block;
-  color: var(--amber);
-  font-size: 0.55em;
-  font-style: italic;
-}
-
 /* The practice room is trimmed in mint, so that it's never taken for the shop. */
 .practice h1 { color: var(--mint) }
 
 main.practice div.shop-window { box-shadow: 0 0 0 3px var(--mint) }
+
+/* There are three layouts. The picture needs half the width of the largest that would fit the
+   screen, which is min(50vw, 60vh), and 200 px at least. Each layout takes over where the one
+   before couldn't leave it that much, allowing 18px for a scroll bar. */
+
+/* In the first, the window is as large as the screen's height allows, with the bench beside it. */
+main {
+  --background: var(--night);
+
+  display: grid;
+  grid-template:
+    "window title" auto
+    "window bench" auto
+    "window scores" 1fr
+    / minmax(0, max(26rem, (100dvh - 2rem) * 1.2)) 22rem;
+  gap: 0.75rem 1.5rem;
+  align-content: start;
+  align-items: start;
+  justify-content: center;
+  padding: 1rem;
+  background: none;
+}
+
+main > header {
+  grid-area: title;
+}
+
+.stage {
+  grid-area: window;
+}
+
+.scorecard,
+.choices {
+  grid-area: scores;
+}
+
+.controls {
+  display: grid;
+  grid-area: bench;
+  grid-template-columns: minmax(0, 1fr);
+  gap: 0.5rem;
+}
 
 @media (orientation: landscape) {
   .stage {
@@ -115,9 +128,8 @@ main.practice div.shop-window { box-shadow: 0 0 0 3px var(--mint) }
   }
 }
 
-/* The picture needs half the width of the largest that would fit the screen, and 200 px at least.
-   Each of the next two layouts takes over where the one before couldn't leave it that much, beside
-   the bench, the gaps and a scroll bar. The first has a narrower bench. */
+/* The second has a narrower bench. The first needs 25.5rem beside the picture: a bench of 22rem, a
+   gap of 1.5rem, and 1rem of padding at each side. */
 @media (max-height: 30rem) and (orientation: landscape),
   (max-width: calc(25.5rem + 18px + max(200px, min(50vw, 60vh)))) {
   main {
@@ -127,7 +139,9 @@ main.practice div.shop-window { box-shadow: 0 0 0 3px var(--mint) }
   }
 }
 
-/* On an upright or narrow screen, the bench goes under the window. */
+/* The third is for an upright or narrow screen, and has the bench under the window. The second
+   needs 21.5rem beside the picture: a bench of 20rem, a gap of 0.5rem, and 0.5rem of padding at
+   each side. */
 @media (max-width: 52rem) and (orientation: portrait),
   (max-aspect-ratio: 4 / 5),
   (max-width: calc(21.5rem + 18px + max(200px, min(50vw, 60vh)))) {

@@ -22,7 +22,7 @@ h2 {
 }
 
 p {
-  color: #bcc4d6;
+  color: var(--mist);
   line-height: 1.45;
 }
 
@@ -80,7 +80,7 @@ p {
   display: flex;
   gap: 0.35rem;
   align-items: center;
-  color: #a9b2c7;
+  color: var(--slate);
 }
 
 .switch {
@@ -91,7 +91,7 @@ p {
 
 .chalk [role="status"] { color: var(--amber) }
 
-.invitation { color: #bcc4d6 }
+.invitation { color: var(--mist) }
 
 h2:focus { outline: none }
 
@@ -99,12 +99,14 @@ h2:focus { outline: none }
   .bench { --gap: 0.5rem; padding: 0.75rem }
   .knobs { gap: 0; padding: 0.2rem }
 
+  /* The knobs go in one row, unless large text leaves no room for their names. */
   @media (width >= 20rem) {
     .knobs { grid-template-columns: repeat(5, 1fr) }
     .tools { grid-column: 1 / -1; grid-template-columns: 1fr 1fr }
   }
 }
 
+/* Large text on a phone leaves no room for two readings side by side. */
 @media (width < 20rem) {
   .comparison { grid-template-columns: 1fr }
 }

@@ -14,6 +14,7 @@ p {
 
 select { width: 100% }
 
+/* Large text on a phone leaves no room for two lists side by side. */
 @media (width < 20rem) {
   .choices { grid-template-columns: minmax(0, 1fr) }
 }

@@ -7,18 +7,7 @@
 
 .scorecard { padding: 0.3rem 0.4rem 0 }
 
-.scorecard :global(:is(div, table, thead, tr, th, td)),
-.certificate :global(:is(div, table, thead, tr, th, td)) {
-  background: none;
-}
-
-/* The table tints the row under the pointer. With no backgrounds, only the tint's ends would show. */
-.scorecard :global(tr),
-.certificate :global(tr) {
-  --row-background: transparent;
-}
-
-.legend { color: #a9b2c7 }
+.legend { color: var(--slate) }
 
 header,
 footer {
@@ -34,7 +23,7 @@ h2 {
   font-size: 1.15rem;
 }
 
-.progress { color: #a9b2c7 }
+.progress { color: var(--slate) }
 .rank { color: var(--amber); font: italic 1.05rem var(--font-heading) }
 
 .lamps {
@@ -51,27 +40,7 @@ i {
 
 .unlit { border-color: #283047 }
 .noticed { border-color: var(--amber) }
-.seamless { background: var(--mint); box-shadow: inset 0 0 0 2px #0b0f1b }
-
-.gauge {
-  display: block;
-  padding: 0.1rem 0.5rem;
-  border-radius: 5px;
-  background: #ffffff0d linear-gradient(90deg, #1b5661, #23806f) no-repeat;
-  color: var(--cream);
-}
-
-.scorecard :global(td),
-.scorecard :global(th) {
-  height: auto;
-  padding-block: 0.25rem;
-}
-
-/* The table wraps its words before it would scroll sideways. */
-.scorecard :global(:is(th, td)),
-.certificate :global(:is(th, td)) {
-  white-space: normal;
-}
+.seamless { background: var(--mint); box-shadow: inset 0 0 0 2px var(--night) }
 
 .certificate {
   gap: 0.9rem;
@@ -94,14 +63,33 @@ i {
 
 .certificate :global(.small) { scroll-margin-bottom: 5rem }
 
+/* The table of scores. It has no backgrounds, so it has no tint under the pointer either, of which
+   only the ends would show. It wraps its words before it would scroll sideways. */
+:is(.scorecard, .certificate) :global(:is(div, table, thead, tr, th, td)) { background: none }
+:is(.scorecard, .certificate) :global(tr) { --row-background: transparent }
+:is(.scorecard, .certificate) :global(:is(th, td)) { white-space: normal }
+
+.scorecard :global(:is(th, td)) {
+  height: auto;
+  padding-block: 0.25rem;
+}
+
+.gauge {
+  display: block;
+  padding: 0.1rem 0.5rem;
+  border-radius: 5px;
+  background: #ffffff0d linear-gradient(90deg, #1b5661, #23806f) no-repeat;
+  color: var(--cream);
+}
+
+/* With large text on a phone, the rows above and below the table wrap, and the table tightens. */
 @media (width < 20rem) {
   header,
   footer {
     flex-wrap: wrap;
   }
 
-  .scorecard :global(:is(th, td)),
-  .certificate :global(:is(th, td)) {
+  :is(.scorecard, .certificate) :global(:is(th, td)) {
     padding-inline: 0.15rem;
     font-size: 0.8rem;
   }

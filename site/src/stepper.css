@@ -18,6 +18,7 @@ span {
   text-align: center;
 }
 
+/* With large text on a phone, the icons go so that the words fit. */
 @media (width < 20rem) {
   .stepper { grid-template-columns: 1fr 3.75rem 1fr }
   button :global(svg) { display: none }
