@@ -121,3 +121,16 @@ test "in a phone's split screen, the whole picture is in sight while a knob is t
 
   expect knobs(tab) == "+1 0 0 0 -1"
 }
+
+test "the README's example goes as it says" {
+  (tab, sets) = (open_shop(is_still: false), first_puzzle().sets)
+  bottom_right = sets.max_by(set => (set.cabinet.bottom(), set.cabinet.right()))
+  expect bottom_right == some(sets[12])
+  tab.click("Set 13")
+  expect heading(tab) == "Well spotted!"
+  for _ in 0..3 { tab.click("Turn Vertical down") }
+  tab.click("Melt the frames")
+  expect heading(tab) == "Seamless!"
+  expect tab.texts(css(".reading > *"))[..2] == ["As found", "30 px too high"]
+  expect tab.texts(css(".scorecard td"))[..2] == ["Position", "30 px"]
+}
