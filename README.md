@@ -146,6 +146,6 @@ The program is in site/src.
 - game.stet has the tab's state and the player's moves, with help from saving.stet, film_clock.stet and melt.stet. The views are beside them.
 - Tests are beside what they test, and share helpers.tests and rules/fixtures.tests. Those that read pixels are in window_tests/.
 
-The scripts in test/ drive the built site in Chromium, for the layout and the restart of the graphics.
+The scripts in test/ drive the built site in Chromium, for the layout and the restart of the graphics. Chromium itself now and then deadlocks while its window is resized, and then a script says so and starts that browser's steps again, once.
 
 The page uses Stet's look, icons, data table, dialogs and tooltips. It leaves out widgets/shortcuts, since its only keys belong to the focused knob, and widgets/toasts, since its messages belong on the bench and mustn't cover the picture. The switches and the practice room's lists are the browser's own, which need no widget. The knobs are written by hand, as no part turns.

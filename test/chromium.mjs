@@ -22,27 +22,50 @@ async function serveSite() {
   return server;
 }
 
+class NoAnswer extends Error {}
+
 // Returns a function that sends a command of the DevTools protocol, and waits for its result.
 function connect(browser) {
   const waiting = new Map();
-  let lastId = 0, unread = "";
+  let lastId = 0, unread = "", hasCrashed = false;
   browser.stdio[4].setEncoding("utf8").on("data", (text) => {
     const messages = (unread + text).split("\0");
     unread = messages.pop();
-    for (const { id, result, error } of messages.map((message) => JSON.parse(message))) {
+    for (const { id, method, result, error } of messages.map((message) => JSON.parse(message))) {
+      if (method === "Inspector.targetCrashed") hasCrashed = true;
       if (error) waiting.get(id)?.reject(new Error(error.message));
       else waiting.get(id)?.resolve(result);
     }
   });
   return (method, params = {}, sessionId) => new Promise((resolve, reject) => {
     waiting.set(++lastId, { resolve, reject });
-    setTimeout(() => reject(new Error(`no answer to ${method} ${JSON.stringify(params)}`)), 60_000).unref();
+    const silence = `no answer to ${method} ${JSON.stringify(params)}`;
+    setTimeout(() => reject(hasCrashed ? new Error(`the page crashed: ${silence}`) : new NoAnswer(silence)), 60_000).unref();
     browser.stdio[3].write(JSON.stringify({ id: lastId, method, params, sessionId }) + "\0");
   });
 }
 
 // Runs `steps` on a tab that has nothing saved, and asks for reduced motion.
+//
+// Chromium deadlocks about once in 100,000 quick resizes, and then the steps start again in a new
+// browser, once. Any other silence fails, as when the page is in a loop or has crashed.
 export async function withTab(flags, steps) {
+  for (const isLastTry of [false, true]) {
+    const isDone = await inNewBrowser(flags, async (tab) => {
+      try {
+        await steps(tab);
+        return true;
+      } catch (error) {
+        if (isLastTry || !(error instanceof NoAnswer && (await tab.isDeadlocked()))) throw error;
+        console.warn(`Chromium deadlocked, with ${error.message}, so its steps start again`);
+        return false;
+      }
+    });
+    if (isDone) return;
+  }
+}
+
+async function inNewBrowser(flags, steps) {
   const [server, profile] = [await serveSite(), await mkdtemp(join(tmpdir(), "tower-"))];
   const browser = spawn(
     process.env.CHROME_PATH || "chromium",
@@ -55,7 +78,7 @@ export async function withTab(flags, steps) {
     const { sessionId } = await send("Target.attachToTarget", { targetId, flatten: true });
     const tab = new Tab(send, sessionId, `http://127.0.0.1:${server.address().port}`);
     await tab.setReducedMotion(true);
-    await steps(tab);
+    return await steps(tab);
   } finally {
     browser.kill("SIGKILL");
     await exited;
@@ -89,6 +112,18 @@ class Tab {
     });
     if (exceptionDetails) throw new Error(result.description);
     return result.value;
+  }
+
+  // Whether the page's process is both silent and asleep. A page that's in a loop would use processor time.
+  async isDeadlocked() {
+    const secondsUsed = async () => {
+      const { processInfo } = await this.sendToBrowser("SystemInfo.getProcessInfo");
+      return processInfo.filter((it) => it.type === "renderer").reduce((sum, it) => sum + it.cpuTime, 0);
+    };
+
+    const before = await secondsUsed();
+    const isSilent = await Promise.race([this.run(() => false), sleep(10_000, true)]);
+    return isSilent && Math.abs((await secondsUsed()) - before) < 0.2;
   }
 
   // Waits until the page has drawn what it now has to show.
