@@ -114,7 +114,8 @@ class Tab {
     return result.value;
   }
 
-  // Whether the page's process is both silent and asleep. A page that's in a loop would use processor time.
+  // Whether the page's process is both silent and asleep for ten seconds. Its compositor still ticks,
+  // but a page in a loop would use far more than a second of processor time.
   async isDeadlocked() {
     const secondsUsed = async () => {
       const { processInfo } = await this.sendToBrowser("SystemInfo.getProcessInfo");
@@ -123,7 +124,7 @@ class Tab {
 
     const before = await secondsUsed();
     const isSilent = await Promise.race([this.run(() => false), sleep(10_000, true)]);
-    return isSilent && Math.abs((await secondsUsed()) - before) < 0.2;
+    return isSilent && Math.abs((await secondsUsed()) - before) < 1;
   }
 
   // Waits until the page has drawn what it now has to show.
