@@ -70,7 +70,8 @@ async function inNewBrowser(flags, steps) {
   const browser = spawn(
     process.env.CHROME_PATH || "chromium",
     ["--headless", "--no-sandbox", "--remote-debugging-pipe", `--user-data-dir=${profile}`, ...flags],
-    { stdio: ["ignore", "ignore", "ignore", "pipe", "pipe"] },
+    // A browser that's killed leaves its temporary files, so they go where they're removed.
+    { stdio: ["ignore", "ignore", "ignore", "pipe", "pipe"], env: { ...process.env, TMPDIR: profile } },
   );
   const [send, exited] = [connect(browser), once(browser, "exit")];
   try {
