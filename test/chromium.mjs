@@ -47,8 +47,8 @@ function connect(browser) {
 
 // Runs `steps` on a tab that has nothing saved, and asks for reduced motion.
 //
-// Chromium deadlocks about once in 100,000 quick resizes, and then the steps start again in a new
-// browser, once. Any other silence fails, as when the page is in a loop or has crashed.
+// On a busy machine, Chromium deadlocks once in some tens of thousands of quick resizes. Then the steps
+// start again in a new browser, once. Any other silence fails, as when the page loops or has crashed.
 export async function withTab(flags, steps) {
   for (const isLastTry of [false, true]) {
     const isDone = await inNewBrowser(flags, async (tab) => {
